@@ -1,0 +1,40 @@
+import ./samples { date, holidays, holidays_text }
+
+test "a business day stays where it is" {
+  expect holidays().business_day_from(date("2027-02-05")) == date("2027-02-05")
+}
+
+test "a date moves past a weekend and the holidays that follow it" {
+  closed = each("2027-02-06", "2027-02-07", "2027-02-08", "2027-02-09")
+  expect holidays().business_day_from(date(closed)) == date("2027-02-10")
+}
+
+test "a date moves past a holiday and the weekend that follows it" {
+  expect holidays().business_day_from(date("2027-03-26")) == date("2027-03-29")
+}
+
+test "there may be no business day left" {
+  expect holidays().business_day_from(date("9999-12-31")) == date("9999-12-31")
+  expect parse("9999-12-31").business_day_from(date("9999-12-31")) is none
+}
+
+test "comments and blank lines aren't holidays" {
+  expect parse(holidays_text).holidays.size == 4
+  expect parse("").holidays.is_empty()
+}
+
+test "holidays may be unsorted, repeated, unnamed or saved on Windows" {
+  calendar = parse("\u{feff}2027-12-25\tNatal \r\n 2027-01-01\r\n2027-12-25 Christmas\r\n")
+  expect calendar.holidays.keys() == [date("2027-12-25"), date("2027-01-01")]
+  expect calendar.holidays.values() == ["Natal", ""]
+}
+
+test "a line with no date is refused, and not skipped" {
+  line = each("25/12/2027 Natal", "2027-02-30", "Natal 2027-12-25", "2027-12-251")
+  expect parse("2027-01-01\n\n{line}") fails InvalidLine { line_number: 3 }
+}
+
+test "a calendar covers only the years in which it lists a holiday" {
+  expect holidays().covers(2027)
+  expect not holidays().covers(2028)
+}
