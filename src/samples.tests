@@ -1,6 +1,7 @@
 // Values that the tests of several modules share.
 import time { Date }
 import ./calendar { Calendar }
+import ./contract { Contract }
 
 pub fn date(text: Str) -> Date { Date.parse(text) else panic("a test's date is valid") }
 
@@ -16,3 +17,19 @@ pub const holidays_text = """
   2027-03-26 Sexta-feira Santa
   2027-04-21 Tiradentes
   """
+
+pub fn terms() -> Contract {
+  contract.parse(contract_text) catch _ { panic("the sample contract is valid") }
+}
+
+pub const contract_text = `
+  {
+    "fees": [
+      {"from": 1, "to": 1, "percent": 2.39},
+      {"from": 2, "to": 6, "percent": 2.99},
+      {"from": 7, "to": 12, "percent": 3.49}
+    ],
+    "remainder": "first",
+    "early_percent_per_month": 1.99
+  }
+  `

@@ -1,0 +1,65 @@
+// The terms that a merchant has agreed to, including the fee table.
+import json { Json }
+import time { Date }
+import ./money { Percent, Rounding }
+import ./split { Count, Remainder }
+
+// The card fee on sales that have between `from` and `to` installments, inclusive.
+pub data FeeBand { from: Count, to: Count, percent: Percent }
+  where from <= to, "has a \"from\" that's above its \"to\""
+
+pub fn FeeBand.covers(self, count: Int) -> Bool { @from <= count <= @to }
+
+fn are_disjoint(bands: [FeeBand]) -> Bool {
+  every i in 0..bands.size {
+    every j in 0..i { bands[i].to < bands[j].from or bands[j].to < bands[i].from }
+  }
+}
+
+pub type FeeTable = List<FeeBand> where are_disjoint(it), "has two bands that overlap"
+
+pub type Days = Int where it >= 1, "must be at least 1"
+
+// The days from the sale to the first installment, and then from each one to the next.
+pub data Intervals { first: Days, then: Days }
+
+pub type Schedule =
+  | days(Intervals)
+  | monthly  // On the sale's day of the month, or on the last day of a month that's too short.
+
+pub Schedule is Json { tag = :member("type") }
+
+// Returns an installment's date before weekends and holidays are considered, or none if that's past
+// the year 9999. It counts from the sale, so a short month doesn't shift the later installments.
+pub fn Schedule.date_of(self, sold_on: Date, number: Count) -> Date? {
+  match self {
+    :days(intervals) => {
+      days = i128(intervals.first) + i128(intervals.then) * (number - 1)
+      sold_on.plus_days(try Int.of(days))
+    }
+    :monthly => sold_on.plus_months(number)
+  }
+}
+
+pub data Contract {
+  fees: FeeTable,
+  remainder: Remainder,
+  schedule: Schedule = :days(Intervals { first: 30, then: 30 }),
+  rounding: Rounding = :half_up,
+  early_percent_per_month: Percent? = none,  // None if the contract doesn't offer early payment.
+}
+
+pub Contract is Json
+
+// An unknown name is refused, since a misspelled term would otherwise take its default.
+pub fn parse(text: Str) -> Contract { json.decode_strict<Contract>(text) }
+
+pub fn Contract.fee_percent(self, count: Count) -> Percent? {
+  claim every band in @fees {
+    if band.covers(count) { result == band.percent }
+  }
+
+  claim (result is none) == @fees.all(band => not band.covers(count))
+
+  @fees.first_where(band => band.covers(count))?.percent
+}

@@ -1,0 +1,55 @@
+import ./samples { contract_text, date, terms }
+
+test "a fee band includes both of its ends" {
+  percents = [1, 2, 6, 7, 12, 13].map(count => terms().fee_percent(count))
+  expect percents == [2.39, 2.99, 2.99, 3.49, 3.49, none]
+}
+
+test "a fee table may be unsorted, and may have gaps" {
+  fees = `[{"from": 7, "to": 9, "percent": 4}, {"from": 1, "to": 2, "percent": 0}]`
+  contract = parse(`{"remainder": "last", "fees": ` + fees + "}")
+  expect [2, 3, 7].map(count => contract.fee_percent(count)) == [0, none, 4]
+}
+
+test "unless a contract says otherwise, it pays every 30 days and rounds halves up" {
+  contract = parse(contract_text)
+  expect contract.schedule == :days(Intervals { first: 30, then: 30 })
+  expect contract.rounding == :half_up
+}
+
+test "a contract can choose its schedule and its rounding" {
+  start = `{"fees": [], "remainder": "spread", "rounding": "down", "schedule": `
+  expect parse(start + `{"type": "monthly"}}`)
+    == Contract { fees: [], remainder: :spread, rounding: :down, schedule: :monthly }
+  expect parse(start + `{"type": "days", "first": 31, "then": 30}}`).schedule
+    == :days(Intervals { first: 31, then: 30 })
+}
+
+fn refusal(from: Str, to: Str) -> Text {
+  _ = parse(contract_text.replace(from, to)) catch e { return "{e}" }
+  "accepted"
+}
+
+test "a mistake in a contract is refused, with its place" {
+  expect refusal(`"to": 6`, `"to": 7`) == `"fees": has two bands that overlap`
+  expect refusal(`"to": 6`, `"to": 1`) == `"fees[1]": has a "from" that's above its "to"`
+  expect refusal("2.99", "100.01") == `"fees[1].percent": must be a percentage from 0 to 100`
+  expect refusal(`"remainder": "first",`, "") == `"remainder": is needed`
+  expect refusal("early_percent", "erly_percent").contains("erly_percent_per_month")
+}
+
+test "a schedule in days counts from the sale" {
+  schedule = Schedule.days(Intervals { first: 31, then: 30 })
+  expect schedule.date_of(date("2027-01-07"), 1) == date("2027-02-07")
+  expect schedule.date_of(date("2027-01-07"), 3) == date("2027-04-08")
+}
+
+test "a monthly schedule returns to the sale's day after a short month" {
+  expect Schedule.monthly.date_of(date("2027-12-31"), 2) == date("2028-02-29")
+  expect Schedule.monthly.date_of(date("2027-12-31"), 3) == date("2028-03-31")
+}
+
+test "no schedule runs past the year 9999" {
+  schedule = each(Schedule.monthly, terms().schedule)
+  expect schedule.date_of(date("2027-01-07"), each(100_000, Int.max_value())) is none
+}
