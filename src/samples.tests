@@ -2,8 +2,14 @@
 import time { Date }
 import ./calendar { Calendar }
 import ./contract { Contract }
+import ./payout { Sale }
 
 pub fn date(text: Str) -> Date { Date.parse(text) else panic("a test's date is valid") }
+
+// Its installments are scheduled for a Saturday before Carnival, a Monday and a Wednesday.
+pub fn sale() -> Sale {
+  Sale { date: date("2027-01-07"), amount: 1000, installments: 3 }
+}
 
 pub fn holidays() -> Calendar {
   calendar.parse(holidays_text) catch _ { panic("the sample calendar is valid") }
