@@ -2,12 +2,25 @@
 import time { Date }
 import ./calendar { Calendar }
 import ./contract { Contract }
-import ./money { Amount, Percent, Reais }
+import ./money { Amount, Percent, Reais, Rounding }
 import ./split { Count }
 
 pub type SaleAmount = Reais where it > 0, "must be above zero"
 
-pub data Sale { date: Date, amount: SaleAmount, installments: Count }
+// An early-payment rate is for a month of this many days.
+pub const days_per_month = 30
+
+// The merchant asked to receive the installments from `first` to `last`, inclusive, on `date`.
+pub data EarlyRequest { first: Count, last: Count, date: Date } where first <= last
+
+fn EarlyRequest.covers(self, number: Int) -> Bool { @first <= number <= @last }
+
+pub data Sale {
+  date: Date,
+  amount: SaleAmount,
+  installments: Count,
+  early: List<EarlyRequest> = [],
+}
 
 pub data Installment {
   number: Count,
@@ -16,13 +29,26 @@ pub data Installment {
   fee: Amount,
   scheduled_on: Date,  // What the contract's schedule gives, which may not be a business day.
   due_on: Date,
-} where fee <= gross
+  requested_on: Date?,  // The date that the merchant asked for, even if that gained nothing.
+  paid_on: Date,
+  discount_percent: Percent,  // For each month. It's 0 unless the installment is paid early.
+  discount: Amount,
+} where discount <= gross - fee
 
 pub fn Installment.after_fee(self) -> Amount { @gross - @fee }
+pub fn Installment.net(self) -> Amount { @after_fee() - @discount }
+pub fn Installment.days_early(self) -> Int { time.days_between(@paid_on, @due_on) }
 
 pub data Payout { installments: List<Installment> }
 
-pub type Problem = no_fee_band(installments: Count) | past_calendar
+pub type Problem =
+  | no_fee_band(installments: Count)
+  | past_calendar
+  | no_such_installment(number: Count)
+  | requested_before_sale(date: Date)
+  | requested_twice(number: Count)
+  | no_early_rate
+  | discount_too_large(number: Count)
 
 pub Problem is Shown {
   fn text(self) -> Text {
@@ -30,6 +56,12 @@ pub Problem is Shown {
       :no_fee_band(count) =>
         "the fee table has no rate for a sale in {count.with_noun("installment", "installments")}"
       :past_calendar => "a payment would fall after the year 9999"
+      :no_such_installment(number) => "the sale has no installment {number} to pay early"
+      :requested_before_sale(date) => "the early payment on {date} is before the sale"
+      :requested_twice(number) => "installment {number} is in more than one early payment"
+      :no_early_rate => "the contract has no rate for early payment"
+      :discount_too_large(number) =>
+        "the discount on installment {number} would be over 100%, so check the contract's rate"
     }
   }
 }
@@ -50,7 +82,25 @@ pub fn rebuild(sale: Sale, contract: Contract, calendar: Calendar) -> Payout {
     every installment in result.installments {
       has_right_fee(installment, sale, contract)
         and has_right_due_date(installment, sale, contract, calendar)
+        and has_right_payment_date(installment, sale, calendar)
+        and has_right_discount(installment, contract)
     }
+  }
+
+  // Nobody pays for an early payment that they didn't ask for or didn't get, and nobody is paid
+  // late.
+  claim if succeeds {
+    every installment in result.installments {
+      installment.days_early() >= 0
+        and if installment.discount > 0 {
+          installment.days_early() > 0 and sale.early.any(asked => asked.covers(installment.number))
+        }
+    }
+  }
+
+  for request in sale.early {
+    if request.last > sale.installments { fail Problem.no_such_installment(request.last) }
+    if request.date < sale.date { fail Problem.requested_before_sale(request.date) }
   }
 
   fee_percent =
@@ -65,10 +115,57 @@ pub fn rebuild(sale: Sale, contract: Contract, calendar: Calendar) -> Payout {
     fee = money.portion(gross, fee_percent.units, money.whole, contract.rounding)
     scheduled_on = contract.schedule.date_of(sale.date, number) else fail Problem.past_calendar
     due_on = calendar.business_day_from(scheduled_on) else fail Problem.past_calendar
-    installments.push(Installment { number, gross, fee_percent, fee, scheduled_on, due_on })
+    requested_on = sale.requested_date(number)
+    paid_on = payment_date(due_on, requested_on, calendar)
+    days_early = time.days_between(paid_on, due_on)
+    discount_percent: Percent = if days_early > 0 {
+      contract.early_percent_per_month else fail Problem.no_early_rate
+    } else {
+      0
+    }
+
+    discount = discount_on(gross - fee, discount_percent, days_early, contract.rounding)
+      else fail Problem.discount_too_large(number)
+
+    installments.push(Installment {
+      number,
+      gross,
+      fee_percent,
+      fee,
+      scheduled_on,
+      due_on,
+      requested_on,
+      paid_on,
+      discount_percent,
+      discount,
+    })
   }
 
   Payout { installments }
+}
+
+fn Sale.requested_date(self, number: Count) -> Date? {
+  if @early.count(request => request.covers(number)) > 1 { fail Problem.requested_twice(number) }
+  @early.first_where(request => request.covers(number))?.date
+}
+
+// A request for the closed days just before the due date moves to that date, and so isn't early.
+fn payment_date(due_on: Date, requested_on: Date?, calendar: Calendar) -> Date {
+  require calendar.is_business_day(due_on)
+
+  requested = requested_on else return due_on
+  if requested >= due_on { return due_on }
+
+  proof time.epoch_day_round_trip(due_on)
+  calendar.business_day_from(requested) else panic("the due date is a later business day")
+}
+
+// Returns none if the discount would be over 100%, which would leave the merchant owing money.
+fn discount_on(after_fee: Amount, monthly: Percent, days: Size, rounding: Rounding) -> Amount? {
+  numerator = monthly.units * days
+  denominator = money.whole * days_per_month
+  if numerator > denominator { return none }
+  money.portion(after_fee, numerator, denominator, rounding)
 }
 
 spec fn has_right_fee(installment: Installment, sale: Sale, contract: Contract) -> Bool {
@@ -85,4 +182,21 @@ spec fn has_right_due_date(
 ) -> Bool {
   contract.schedule.date_of(sale.date, installment.number) == installment.scheduled_on
     and calendar.moves_to(installment.scheduled_on, installment.due_on)
+}
+
+spec fn has_right_payment_date(installment: Installment, sale: Sale, calendar: Calendar) -> Bool {
+  match sale.early.first_where(request => request.covers(installment.number)) {
+    some(request) if request.date < installment.due_on =>
+      calendar.moves_to(request.date, installment.paid_on)
+    else => installment.paid_on == installment.due_on
+  }
+}
+
+spec fn has_right_discount(installment: Installment, contract: Contract) -> Bool {
+  if installment.days_early() <= 0 { return installment.discount == 0 }
+
+  after_fee = installment.gross.units - installment.fee.units
+  exact = after_fee * installment.discount_percent.units * installment.days_early()
+  contract.early_percent_per_month == installment.discount_percent
+    and money.is_rounded(installment.discount.units, exact, 100 * 10_000 * 30, contract.rounding)
 }

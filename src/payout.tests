@@ -1,5 +1,5 @@
 import ./contract { FeeBand }
-import ./samples { date, holidays, sale, terms }
+import ./samples { date, early, holidays, sale, sale_with, terms }
 
 fn due_dates(payout: Payout) -> List<Text> { payout.installments.map(it => "{it.due_on}") }
 
@@ -28,4 +28,62 @@ test "a sale that outlasts the calendar is refused" {
   last = Sale { ..sale(), date: date("9999-12-01"), installments: 1 }
   expect due_dates(rebuild(last, terms(), holidays())) == ["9999-12-31"]
   expect rebuild(last, terms(), calendar.parse("9999-12-31")) fails :past_calendar
+}
+
+fn with_early(requests: [EarlyRequest]) -> Payout {
+  rebuild(sale_with(requests), terms(), holidays())
+}
+
+test "only the chosen installments are discounted, on what's left after the fee" {
+  payout = with_early([early(2, 3, "2027-01-20")])
+  expect payout.installments.map(it => it.days_early()) == [0, 47, 77]
+
+  // 323.36 x 1.99% x 47 / 30 is 10.081. On the gross 333.33, it would be 10.39.
+  expect payout.installments.map(it => it.discount) == [0, 10.08, 16.52]
+  expect payout.installments.map(it => it.net()) == [323.37, 313.28, 306.84]
+}
+
+test "an early payment moves to a business day, and the discount counts from there" {
+  second = with_early([early(2, 2, "2027-02-06")]).installments[1]
+  expect (second.paid_on, second.days_early(), second.discount) == (date("2027-02-10"), 26, 5.58)
+}
+
+test "the days early run to the business day on which it was due" {
+  first = with_early([early(1, 1, "2027-02-05")]).installments[0]
+  expect (first.days_early(), first.discount) == (5, 1.07)
+}
+
+test "a request that gains no days costs nothing and delays nothing" {
+  asked = each("2027-02-06", "2027-02-09", "2027-02-10", "2027-02-11", "9999-12-31")
+  first = with_early([early(1, 1, asked)]).installments[0]
+  expect (first.paid_on, first.discount_percent, first.discount) == (date("2027-02-10"), 0, 0)
+}
+
+test "a payment on the day of the sale is allowed" {
+  expect with_early([early(1, 1, "2027-01-07")]).installments[0].days_early() == 34
+}
+
+test "a request that can't be right is refused" {
+  expect with_early([early(3, 4, "2027-01-20")]) fails :no_such_installment(4)
+  expect with_early([early(1, 1, "2027-01-06")]) fails :requested_before_sale(_)
+  expect with_early([early(2, 3, "2027-01-20"), early(1, 2, "2027-01-21")]) fails :requested_twice(
+    2
+  )
+}
+
+test "an early payment needs a rate" {
+  no_rate = Contract { ..terms(), early_percent_per_month: none }
+  expect rebuild(sale(), no_rate, holidays()).installments.size == 3
+  expect rebuild(sale_with([early(1, 1, "2027-01-20")]), no_rate, holidays()) fails :no_early_rate
+}
+
+test "a discount never leaves the merchant owing money" {
+  steep = Contract { ..terms(), early_percent_per_month: 100 }
+  thirty_days = rebuild(sale_with([early(3, 3, "2027-03-08")]), steep, holidays())
+  expect thirty_days.installments[2].net() == 0
+  expect rebuild(
+    sale_with([early(3, 3, "2027-03-05")]),
+    steep,
+    holidays(),
+  ) fails :discount_too_large(3)
 }

@@ -2,7 +2,8 @@
 import time { Date }
 import ./calendar { Calendar }
 import ./contract { Contract }
-import ./payout { Sale }
+import ./payout { EarlyRequest, Sale }
+import ./split { Count }
 
 pub fn date(text: Str) -> Date { Date.parse(text) else panic("a test's date is valid") }
 
@@ -10,6 +11,12 @@ pub fn date(text: Str) -> Date { Date.parse(text) else panic("a test's date is v
 pub fn sale() -> Sale {
   Sale { date: date("2027-01-07"), amount: 1000, installments: 3 }
 }
+
+pub fn early(first: Count, last: Count, on: Str) -> EarlyRequest {
+  EarlyRequest { first, last, date: date(on) }
+}
+
+pub fn sale_with(requests: [EarlyRequest]) -> Sale { Sale { ..sale(), early: copy requests } }
 
 pub fn holidays() -> Calendar {
   calendar.parse(holidays_text) catch _ { panic("the sample calendar is valid") }
