@@ -2,6 +2,7 @@
 import time { Date }
 import ./calendar { Calendar }
 import ./contract { Contract }
+import ./deposits { Deposit }
 import ./money { Amount, Percent, Reais, Rounding }
 import ./split { Count }
 
@@ -39,7 +40,8 @@ pub fn Installment.after_fee(self) -> Amount { @gross - @fee }
 pub fn Installment.net(self) -> Amount { @after_fee() - @discount }
 pub fn Installment.days_early(self) -> Int { time.days_between(@paid_on, @due_on) }
 
-pub data Payout { installments: List<Installment> }
+// The installments are in order of their numbers, and the deposits in order of their dates.
+pub data Payout { installments: List<Installment>, deposits: List<Deposit> }
 
 pub type Problem =
   | no_fee_band(installments: Count)
@@ -67,11 +69,42 @@ pub Problem is Shown {
 }
 
 pub fn rebuild(sale: Sale, contract: Contract, calendar: Calendar) -> Payout {
+  // No deposit is dated on a weekend or a listed holiday.
+  claim if succeeds {
+    every deposit in result.deposits {
+      deposit.date.weekday() is not (6 | 7) and not calendar.holidays.has(deposit.date)
+    }
+  }
+
+  // Every centavo of the sale is a fee, a discount or part of a deposit.
+  claim if succeeds {
+    result.deposits.sum(deposit => deposit.amount.units)
+        + result.installments.sum(installment => installment.fee.units + installment.discount.units)
+      == sale.amount.units
+  }
+
+  // What's deposited on a day is what's left of the installments that are paid on it.
+  claim if succeeds {
+    every date: Date {
+      deposits.centavos_on(result.deposits, date) == net_on(result.installments, date)
+    }
+  }
+
+  installments = installments_of(sale, contract, calendar)
+  payments = installments.map(installment => Deposit {
+    date: installment.paid_on,
+    amount: installment.net(),
+  })
+
+  Payout { installments, deposits: deposits.by_day(payments) }
+}
+
+fn installments_of(sale: Sale, contract: Contract, calendar: Calendar) -> List<Installment> {
   // The installments add up to the sale, and the remainder is where the contract puts it.
   claim if succeeds {
-    result.installments.size == sale.installments
-      and result.installments.sum(installment => installment.gross.units) == sale.amount.units
-      and every index, installment in result.installments {
+    result.size == sale.installments
+      and result.sum(installment => installment.gross.units) == sale.amount.units
+      and every index, installment in result {
         installment.number == index + 1
           and installment.gross.units
             == split.share(sale.amount.units, sale.installments, contract.remainder, index)
@@ -79,7 +112,7 @@ pub fn rebuild(sale: Sale, contract: Contract, calendar: Calendar) -> Payout {
   }
 
   claim if succeeds {
-    every installment in result.installments {
+    every installment in result {
       has_right_fee(installment, sale, contract)
         and has_right_due_date(installment, sale, contract, calendar)
         and has_right_payment_date(installment, sale, calendar)
@@ -90,7 +123,7 @@ pub fn rebuild(sale: Sale, contract: Contract, calendar: Calendar) -> Payout {
   // Nobody pays for an early payment that they didn't ask for or didn't get, and nobody is paid
   // late.
   claim if succeeds {
-    every installment in result.installments {
+    every installment in result {
       installment.days_early() >= 0
         and if installment.discount > 0 {
           installment.days_early() > 0 and sale.early.any(asked => asked.covers(installment.number))
@@ -141,7 +174,7 @@ pub fn rebuild(sale: Sale, contract: Contract, calendar: Calendar) -> Payout {
     })
   }
 
-  Payout { installments }
+  installments
 }
 
 fn Sale.requested_date(self, number: Count) -> Date? {
@@ -199,4 +232,12 @@ spec fn has_right_discount(installment: Installment, contract: Contract) -> Bool
   exact = after_fee * installment.discount_percent.units * installment.days_early()
   contract.early_percent_per_month == installment.discount_percent
     and money.is_rounded(installment.discount.units, exact, 100 * 10_000 * 30, contract.rounding)
+}
+
+spec fn net_on(installments: [Installment], date: Date) -> Int {
+  installments.sum(installment => if installment.paid_on == date {
+    installment.net().units
+  } else {
+    0
+  })
 }

@@ -1,5 +1,5 @@
 import ./contract { FeeBand }
-import ./samples { date, early, holidays, sale, sale_with, terms }
+import ./samples { date, deposit, early, holidays, sale, sale_with, terms }
 
 fn due_dates(payout: Payout) -> List<Text> { payout.installments.map(it => "{it.due_on}") }
 
@@ -86,4 +86,14 @@ test "a discount never leaves the merchant owing money" {
     steep,
     holidays(),
   ) fails :discount_too_large(3)
+}
+
+test "installments that are paid on one day share a deposit" {
+  expect with_early([early(2, 3, "2027-01-20")]).deposits
+    == [deposit("2027-01-20", 620.12), deposit("2027-02-10", 323.37)]
+}
+
+test "an early installment can share a deposit with one that's on time" {
+  expect with_early([early(3, 3, "2027-02-10")]).deposits
+    == [deposit("2027-02-10", 634.72), deposit("2027-03-08", 323.36)]
 }

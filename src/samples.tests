@@ -2,6 +2,8 @@
 import time { Date }
 import ./calendar { Calendar }
 import ./contract { Contract }
+import ./deposits { Deposit }
+import ./money { Amount }
 import ./payout { EarlyRequest, Sale }
 import ./split { Count }
 
@@ -17,6 +19,8 @@ pub fn early(first: Count, last: Count, on: Str) -> EarlyRequest {
 }
 
 pub fn sale_with(requests: [EarlyRequest]) -> Sale { Sale { ..sale(), early: copy requests } }
+
+pub fn deposit(on: Str, amount: Amount) -> Deposit { Deposit { date: date(on), amount } }
 
 pub fn holidays() -> Calendar {
   calendar.parse(holidays_text) catch _ { panic("the sample calendar is valid") }
