@@ -40,8 +40,14 @@ pub fn Installment.after_fee(self) -> Amount { @gross - @fee }
 pub fn Installment.net(self) -> Amount { @after_fee() - @discount }
 pub fn Installment.days_early(self) -> Int { time.days_between(@paid_on, @due_on) }
 
-// The installments are in order of their numbers, and the deposits in order of their dates.
-pub data Payout { installments: List<Installment>, deposits: List<Deposit> }
+// A payout keeps what it was worked out from, so that it can be explained.
+pub type Payout {
+  pub readonly sale: Sale,
+  pub readonly contract: Contract,
+  pub readonly calendar: Calendar,
+  pub readonly installments: List<Installment>,  // In order of their numbers.
+  pub readonly deposits: List<Deposit>,          // In order of their dates.
+}
 
 pub type Problem =
   | no_fee_band(installments: Count)
@@ -96,7 +102,7 @@ pub fn rebuild(sale: Sale, contract: Contract, calendar: Calendar) -> Payout {
     amount: installment.net(),
   })
 
-  Payout { installments, deposits: deposits.by_day(payments) }
+  Payout { sale, contract, calendar, installments, deposits: deposits.by_day(payments) }
 }
 
 fn installments_of(sale: Sale, contract: Contract, calendar: Calendar) -> List<Installment> {
