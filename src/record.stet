@@ -1,0 +1,45 @@
+// The bank's recorded calculation. It may be wrong in any way, so this checks only its form.
+import json { Json }
+import time { Date }
+import ./deposits { Deposit }
+import ./money { Amount, Percent }
+import ./split { Count }
+
+// The bank's figures for one installment. Those that it didn't record are left out.
+pub data Line {
+  number: Count,
+  gross: Amount? = none,
+  fee_percent: Percent? = none,
+  fee: Amount? = none,
+  due_on: Date? = none,
+  paid_on: Date? = none,
+  days_early: Int? = none,
+  discount_percent: Percent? = none,
+  discount: Amount? = none,
+  net: Amount? = none,
+}
+
+pub type Deposits = List<Deposit>
+  where it.sum(deposit => deposit.amount.units) <= Int.max_value(), "add up to too much"
+
+// A list that's given is taken to be complete, so that something missing from it is a difference.
+pub data Record {
+  installments: List<Line>? = none,
+  deposits: Deposits? = none,
+  deposits_through: Date? = none,  // For a statement that ends before the last deposit is due.
+}
+  where installments is not none or deposits is not none, "needs \"installments\" or \"deposits\"",
+    are_all_within(deposits, deposits_through), "has a deposit after \"deposits_through\""
+
+pub Record is Json
+
+fn are_all_within(deposits: Deposits?, through: Date?) -> Bool {
+  (some(listed), some(last)) = (deposits, through) else return true
+  listed.all(deposit => deposit.date <= last)
+}
+
+// An unknown name is refused, since a misspelled figure would otherwise go unchecked.
+pub fn parse(text: Str) -> Record { json.decode_strict<Record>(text) }
+
+// Whether the record's list of deposits speaks for this day.
+pub fn Record.reaches(self, date: Date) -> Bool { date <= (@deposits_through else date) }
