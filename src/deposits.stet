@@ -35,3 +35,21 @@ pub fn by_day(payments: [Deposit]) -> List<Deposit> {
 
   days
 }
+
+// Looks up what a list of payments comes to on any day.
+pub type DailyTotals { by_date: Map<Date, Amount> }
+
+pub fn DailyTotals.new(payments: [Deposit]) -> DailyTotals {
+  claim every date: Date { result.on(date).units == centavos_on(payments, date) }
+
+  var totals = DailyTotals { by_date: Map() }
+  for at, payment in payments {
+    invariant every date: Date { totals.on(date).units == centavos_on(payments[..at], date) }
+
+    totals.by_date[payment.date] = totals.on(payment.date) + payment.amount
+  }
+
+  totals
+}
+
+pub fn DailyTotals.on(self, date: Date) -> Amount { @by_date.get(date) else 0 }

@@ -1,0 +1,101 @@
+import ./samples { date, deposit, early, holidays, record_text, sale_with, terms }
+
+fn compared(record: Record) -> Difference? {
+  first_difference(
+    payout.rebuild(sale_with([early(2, 3, "2027-01-20")]), terms(), holidays()),
+    record,
+  )
+}
+
+// Compares the correct record, after making some replacements in its text.
+fn with_mistakes(mistakes: [(Str, Str)]) -> Difference? {
+  var text: Text = record_text
+  for (right, wrong) in mistakes {
+    expect text.contains(right)
+    text = text.replace(right, wrong)
+  }
+
+  compared(record.parse(text))
+}
+
+fn step_of(difference: Difference?) -> (Step, Int)? {
+  if difference is some(:figure(wrong)) { (wrong.step, wrong.number) } else { none }
+}
+
+test "a correct record has no difference" { expect with_mistakes([]) is none }
+
+test "a mistake at any step is found" {
+  expect step_of(with_mistakes([("333.34", "333.33")])) == (Step.gross, 1)
+  expect step_of(with_mistakes([("2.99", "3.49")])) == (Step.fee_percent, 1)
+  expect step_of(with_mistakes([("9.97", "9.96")])) == (Step.fee, 1)
+  expect step_of(with_mistakes([("2027-04-07", "2027-04-08")])) == (Step.due_on, 3)
+  expect step_of(with_mistakes([("2027-01-20", "2027-01-21")])) == (Step.paid_on, 2)
+  expect step_of(with_mistakes([("47", "48")])) == (Step.days_early, 2)
+  expect step_of(with_mistakes([("1.99", "2")])) == (Step.discount_percent, 2)
+  expect step_of(with_mistakes([(`"discount": 0`, `"discount": 1`)])) == (Step.discount, 1)
+  expect step_of(with_mistakes([("306.84", "306.83")])) == (Step.net, 3)
+}
+
+test "a discount on the gross is named, and not the net and the deposit that follow from it" {
+  expect with_mistakes([("10.08", "10.39"), ("313.28", "312.97"), ("620.12", "619.81")])
+    == :figure(WrongFigure {
+      step: :discount,
+      number: 2,
+      rebuilt: :amount(10.08),
+      recorded: :amount(10.39),
+    })
+}
+
+test "an earlier step comes before an earlier installment" {
+  expect step_of(with_mistakes([("323.37", "323"), ("2027-04-07", "2027-04-08")]))
+    == (Step.due_on, 3)
+}
+
+test "a rate that's noted on an installment paid on time isn't a difference" {
+  expect with_mistakes([(`"discount_percent": 0`, `"discount_percent": 1.99`)]) is none
+}
+
+fn listed(numbers: [Count]) -> Difference? {
+  compared(Record { installments: numbers.map(number => Line { number }) })
+}
+
+test "each installment has to be listed once, in any order" {
+  expect listed([3, 1, 2]) is none
+  expect listed([]) == :listing(1, 0)
+  expect listed([1, 3]) == :listing(2, 0)
+  expect listed([1, 2, 2, 3]) == :listing(2, 2)
+  expect listed([1, 2, 3, 4]) == :listing(4, 1)
+}
+
+test "of two installments that differ at one step, the lower number is named" {
+  lines: List<Line> = [Line { number: 3, fee: 1 }, Line { number: 2, fee: 1 }, Line { number: 1 }]
+  expect step_of(compared(Record { installments: lines })) == (Step.fee, 2)
+}
+
+test "a day's credits are added up, in any order" {
+  credits = [
+    deposit("2027-01-20", 313.28),
+    deposit("2027-02-10", 323.37),
+    deposit("2027-01-20", 306.84),
+  ]
+  expect compared(Record { deposits: credits }) is none
+}
+
+fn differs(on: Str, rebuilt: Amount, recorded: Amount) -> Difference {
+  :deposit(WrongDeposit { date: date(on), rebuilt, recorded })
+}
+
+test "a deposit that's short, missing or on another day is found" {
+  first = deposit("2027-01-20", 620.12)
+  expect with_mistakes([("620.12", "620.11")]) == differs("2027-01-20", 620.12, 620.11)
+  expect compared(Record { deposits: [first] }) == differs("2027-02-10", 323.37, 0)
+  expect compared(Record { deposits: [first, deposit("2027-02-06", 323.37)] })
+    == differs("2027-02-06", 0, 323.37)
+}
+
+test "a deposit isn't missing from a statement that ends before it" {
+  statement = Record { deposits: [deposit("2027-01-20", 620.12)] }
+  expect compared(Record { ..statement, deposits_through: date("2027-02-09") }) is none
+  expect compared(Record { ..statement, deposits_through: date("2027-02-10") })
+    == differs("2027-02-10", 323.37, 0)
+}
