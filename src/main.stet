@@ -7,10 +7,13 @@ import ./calendar
 import ./contract
 import ./explanation
 import ./payout { Sale }
+import ./record
 import ./split { Count }
 import ./typed { TypedAmount, TypedRequest }
+import ./verdict
 
 // Rebuilds a merchant's payout for a card sale in installments, and explains each deposit.
+// Exits with 1 if the bank's record differs, and with 2 if an input is refused.
 data Options {
   date: Date,                 // the day of the sale, as in 2027-01-07
   amount: TypedAmount,        // the whole sale, as in 1000.00 or 1.000,00
@@ -18,6 +21,7 @@ data Options {
   contract: cli.File,         // the merchant's fee table and terms, in JSON
   holidays: cli.File,         // the holiday calendar, with a date on each line
   early: List<TypedRequest>,  // installments that were asked for early, as in 2-3:2027-01-20
+  record: cli.File?,          // the bank's recorded calculation to compare with, in JSON
 }
 
 Options is cli.Cli {
@@ -32,7 +36,9 @@ fn load<T: Owned, E: Shown>(option: Str, path: Path, parse: fn(Str) -> T fails E
   parse(text) catch e { fail BadFile { message: "{option}: {e}" } }
 }
 
-fn run(options: Options) -> Text {
+data Outcome { output: Text, exit_code: u8 = 0 }
+
+fn run(options: Options) -> Outcome {
   sale = Sale {
     date: options.date,
     amount: options.amount.amount,
@@ -42,7 +48,15 @@ fn run(options: Options) -> Text {
 
   terms = load("--contract", options.contract.path(), text => contract.parse(text))
   holidays = load("--holidays", options.holidays.path(), text => calendar.parse(text))
-  explanation.explain(payout.rebuild(sale, terms, holidays))
+  rebuilt = payout.rebuild(sale, terms, holidays)
+  output = explanation.explain(rebuilt)
+
+  file = options.record else return Outcome { output }
+  found = verdict.of(rebuilt, load("--record", file.path(), text => record.parse(text)))
+  Outcome {
+    output: "{output}\n{found.text}",
+    exit_code: if found.difference is none { 0 } else { 1 },
+  }
 }
 
 fn report_error(exit_code: u8, message: Str) -> u8 {
@@ -51,16 +65,16 @@ fn report_error(exit_code: u8, message: Str) -> u8 {
 
 fn main() -> u8 {
   options = cli.read<Options>("payout-check") catch e { return cli.report(e) }
-  output = run(options) catch e {
+  outcome = run(options) catch e {
     return match e {
       BadFile(file) => report_error(2, file.message)
       payout.Problem(problem) => report_error(2, "{problem}")
     }
   }
 
-  io.with_stdout(add => add(output)) catch e {
+  io.with_stdout(add => add(outcome.output)) catch e {
     return report_error(3, "the output is incomplete: {e}")
   }
 
-  0
+  outcome.exit_code
 }

@@ -57,3 +57,21 @@ test "a bad file is refused, by its option" with scenarios {
     expect run_command(sale) == refused(`--contract: "remainder": is needed`)
   })
 }
+
+test "the exit code says whether the bank's record agrees" with scenarios {
+  check = "{sale} --early 2-3:2027-01-20 --record bank.json"
+  with_tool(() => {
+    write_file("bank.json", samples.record_text)
+    agreed = run_command(check)
+    expect agreed.exit_code == 0 and agreed.stdout.contains("Every figure in the record agrees.")
+
+    write_file("bank.json", samples.record_text.replace("16.52", "17.03"))
+    differed = run_command(check)
+    expect differed.exit_code == 1 and differed.stdout.contains("Deposit of R$ 620,12")
+    expect differed.stdout.contains("First difference: the early-payment discount of installment 3")
+
+    write_file("bank.json", "\{}")
+    unread = run_command(check)
+    expect unread.exit_code == 2 and unread.stdout == "" and unread.stderr.contains("--record")
+  })
+}

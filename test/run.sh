@@ -20,6 +20,24 @@ test "$(grep -c '^Deposit of' out)" = 50001
 test "$(grep -c 'early-payment discount,' out)" = 47069
 test "$(grep -cE '^Deposit of .* on (Sat |Sun |... 2027-12-25)' out)" = 0
 
+# Turns the report into a statement of its deposits, which agrees until one of them is dropped.
+statement() {
+  echo '{"deposits": ['
+  sed -n '/^Deposit of/{s/\.//g; s/.*\$ \(.*\),\(..\) on ... \(.*\)/{"date": "\3", "amount": \1.\2},/p;}' out |
+    sed "$1" | sed '$s/,$//'
+  echo ']}'
+}
+
+statement '' > bank.json
+check --installments 97069 --early 50001-97069:2027-01-20 --record bank.json > compared
+grep -q 'which is the right total' compared
+
+statement 2d > bank.json
+code=0
+check --installments 97069 --early 50001-97069:2027-01-20 --record bank.json > compared || code=$?
+test "$code" = 1
+grep -q 'First difference: the deposit on Mon 2027-02-08' compared
+
 code=0
 check --installments 97070 > out 2> err || code=$?
 test "$code" = 2

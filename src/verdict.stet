@@ -1,0 +1,108 @@
+// Puts a comparison with the bank's record into words.
+import ./comparison { Difference, Figure, Step }
+import ./payout { Payout }
+import ./record { Record }
+import ./wording { day, days, percent, reais }
+
+pub data Verdict { difference: Difference?, text: Text }
+
+pub fn of(payout: Payout, record: Record) -> Verdict {
+  difference = comparison.first_difference(payout, record)
+  var text = "Comparison with the bank's record\n"
+  text += if difference is some(first) {
+    describe(first, payout)
+  } else {
+    "  Every figure in the record agrees.\n"
+  }
+
+  if describe_shortfall(payout, record) is some(shortfall) { text += "  {shortfall}\n" }
+
+  gaps = left_out(payout, record)
+  if not gaps.is_empty() {
+    text += "  Not in the record, so not checked: {gaps.join(", ")}.\n"
+  }
+
+  Verdict { difference, text }
+}
+
+fn describe(difference: Difference, payout: Payout) -> Text {
+  (subject, rebuilt, recorded) = match difference {
+    :listing(number, times) => {
+      expected = if number <= payout.installments.size { 1 } else { 0 }
+      (
+        "whether there's an installment {number}",
+        describe_listing(expected),
+        describe_listing(times),
+      )
+    }
+    :figure(wrong) => (
+      "the {wrong.step.title} of installment {wrong.number}",
+      describe_figure(wrong.rebuilt),
+      describe_figure(wrong.recorded),
+    )
+    :deposit(wrong) =>
+      ("the deposit on {day(wrong.date)}", reais(wrong.rebuilt), reais(wrong.recorded))
+  }
+
+  "  First difference: {subject}\n    Rebuilt:  {rebuilt}\n    Recorded: {recorded}\n"
+}
+
+table describe_listing(times: Int) -> Text {
+  0    => "not listed"
+  1    => "listed once"
+  else => "listed {times} times"
+}
+
+fn describe_figure(figure: Figure) -> Text {
+  match figure {
+    :amount(amount) => reais(amount)
+    :percent(rate) => percent(rate)
+    :date(date) => day(date)
+    :days(count) => days(count)
+  }
+}
+
+// Answers the merchant's own question, which is whether any money is missing.
+fn describe_shortfall(payout: Payout, record: Record) -> Text? {
+  recorded = (try record.deposits).sum(deposit => deposit.amount)
+  rebuilt = comparison.deposits_reached(payout, record).sum(deposit => deposit.amount)
+  outcome = if recorded < rebuilt {
+    "{reais(rebuilt - recorded)} short"
+  } else if recorded > rebuilt {
+    "{reais(recorded - rebuilt)} too much"
+  } else {
+    "the right total"
+  }
+
+  "The bank's deposits come to {reais(recorded)}, which is {outcome}."
+}
+
+// The true first difference could be in one of these, so staff have to know about them.
+fn left_out(payout: Payout, record: Record) -> List<Text> {
+  var gaps = List<Text>()
+  if record.installments is some(lines) {
+    for step in Step.all {
+      missing = lines.count(line => comparison.recorded_figure(line, step) is none)
+      if missing > 0 {
+        gaps.push(
+          if missing == lines.size {
+            step.title
+          } else {
+            "{step.title} ({missing} of {lines.size})"
+          }
+        )
+      }
+    }
+  } else {
+    gaps.push("installments")
+  }
+
+  if record.deposits is none {
+    gaps.push("deposits")
+  } else if record.deposits_through is some(last)
+      and payout.deposits.any(deposit => deposit.date > last) {
+    gaps.push("deposits after {day(last)}")
+  }
+
+  gaps
+}

@@ -1,0 +1,61 @@
+import ./samples { early, holidays, record_text, sale_with, terms }
+
+// The verdict's lines, without its heading or their indents.
+fn lines_for(text: Str) -> List<Text> {
+  rebuilt = payout.rebuild(sale_with([early(2, 3, "2027-01-20")]), terms(), holidays())
+  of(rebuilt, record.parse(text)).text.lines()[1..].map(line => "{line.trim()}")
+}
+
+test "a complete and correct record agrees" {
+  expect lines_for(record_text) == [
+    "Every figure in the record agrees.",
+    "The bank's deposits come to R$ 943,49, which is the right total.",
+  ]
+}
+
+test "a difference is shown from both sides, with what it cost the merchant" {
+  expect lines_for(record_text.replace("10.08", "10.39").replace("620.12", "619.81")) == [
+    "First difference: the early-payment discount of installment 2",
+    "Rebuilt:  R$ 10,08",
+    "Recorded: R$ 10,39",
+    "The bank's deposits come to R$ 943,18, which is R$ 0,31 short.",
+  ]
+}
+
+test "each kind of figure is written in its own way" {
+  expect lines_for(record_text.replace("2.99", "3.5")).has("Recorded: 3,5%")
+  expect lines_for(record_text.replace("47", "1")).has("Recorded: 1 day")
+  expect lines_for(record_text.replace("03-08", "03-07")).has("Recorded: Sun 2027-03-07")
+}
+
+test "a missing, repeated or extra installment is named" {
+  expect lines_for(record_text.replace(`"number": 2`, `"number": 3`))[..3] == [
+    "First difference: whether there's an installment 2",
+    "Rebuilt:  listed once",
+    "Recorded: not listed",
+  ]
+  expect lines_for(`{"installments": [{"number": 4}, {"number": 4}]}`)[1..3]
+    == ["Rebuilt:  not listed", "Recorded: listed 2 times"]
+}
+
+test "a statement is compared only as far as it goes" {
+  statement =
+    `{"deposits": [{"date": "2027-01-20", "amount": 621}], "deposits_through": "2027-01-31"}`
+  expect lines_for(statement) == [
+    "First difference: the deposit on Wed 2027-01-20",
+    "Rebuilt:  R$ 620,12",
+    "Recorded: R$ 621,00",
+    "The bank's deposits come to R$ 621,00, which is R$ 0,88 too much.",
+    "Not in the record, so not checked: installments, deposits after Sun 2027-01-31.",
+  ]
+}
+
+test "a record that agrees says what it left out" {
+  expect lines_for(`{"installments": [{"number": 1, "fee": 9.97}, {"number": 2}, {"number": 3}]}`)
+    == [
+      "Every figure in the record agrees.",
+      "Not in the record, so not checked: share of the sale, card fee rate, card fee (2 of 3), "
+        + "due date, payment date, days early, early-payment rate, early-payment discount, "
+        + "net amount, deposits.",
+    ]
+}
