@@ -69,6 +69,37 @@ pub type Difference =
 // Each step is checked on every installment before the next step is checked on any, so that a cause
 // is found before its effects.
 pub fn first_difference(payout: Payout, record: Record) -> Difference? {
+  spec installments = payout.installments
+  spec reached = deposits_reached(payout, record)
+
+  // The record gets past a stage only if all of that stage agrees.
+  claim if record.installments is some(lines) and result is not some(:listing(_, _)) {
+    lists_each_once(lines, installments.size)
+  }
+
+  claim if record.installments is some(lines) and result is none | some(:deposit(_)) {
+    every step: Step { all_agree(installments, lines, step) }
+  }
+
+  claim if record.deposits is some(recorded) and result is none {
+    every date: Date {
+      deposits.centavos_on(reached, date) == deposits.centavos_on(recorded, date)
+    }
+  }
+
+  // A difference that's named is real, and is the first of its stage.
+  claim if result is some(:listing(_, _)) {
+    record.installments is some(lines) and not lists_each_once(lines, installments.size)
+  }
+
+  claim if result is some(:figure(wrong)) {
+    record.installments is some(lines) and is_first_figure(wrong, installments, lines)
+  }
+
+  claim if result is some(:deposit(wrong)) {
+    record.deposits is some(recorded) and is_first_deposit(wrong, reached, recorded)
+  }
+
   if record.installments is some(lines) {
     if wrong_listing(payout.installments.size, lines) is some((number, times)) {
       return :listing(number, times)
@@ -87,8 +118,14 @@ pub fn deposits_reached(payout: Payout, record: Record) -> List<Deposit> {
 }
 
 fn wrong_listing(count: Size, lines: [Line]) -> (Count, Size)? {
+  claim (result is none) == lists_each_once(lines, count)
+
   var times = List<Size>.filled(count, 0)
-  for line in lines {
+  for at, line in lines {
+    invariant every i in 0..count {
+      times[i] == lines[..at].count(other => other.number == i + 1)
+    }
+
     if line.number > count {
       return (line.number, lines.count(other => other.number == line.number))
     }
@@ -102,6 +139,11 @@ fn wrong_listing(count: Size, lines: [Line]) -> (Count, Size)? {
 
 fn wrong_figure(installments: [Installment], lines: [Line]) -> WrongFigure? {
   require every line in lines { line.number <= installments.size }
+  claim if result is none {
+    every step: Step { all_agree(installments, lines, step) }
+  }
+
+  claim if result is some(wrong) { is_first_figure(wrong, installments, lines) }
 
   for step in Step.all {
     wrong = lines.filter_map(line => compare(installments[line.number - 1], line, step))
@@ -112,6 +154,8 @@ fn wrong_figure(installments: [Installment], lines: [Line]) -> WrongFigure? {
 }
 
 fn compare(installment: Installment, line: Line, step: Step) -> WrongFigure? {
+  claim (result is none) == agrees(installment, line, step)
+
   rebuilt = try rebuilt_figure(installment, step)
   recorded = try recorded_figure(line, step)
   if rebuilt == recorded {
@@ -123,9 +167,70 @@ fn compare(installment: Installment, line: Line, step: Step) -> WrongFigure? {
 
 // Compares each day's total, since a bank may credit one day's installments separately.
 fn wrong_deposit(rebuilt: [Deposit], recorded: [Deposit]) -> WrongDeposit? {
+  claim if result is none {
+    every date: Date {
+      deposits.centavos_on(rebuilt, date) == deposits.centavos_on(recorded, date)
+    }
+  }
+
+  claim if result is some(wrong) { is_first_deposit(wrong, rebuilt, recorded) }
+
   ours = deposits.DailyTotals(rebuilt)
   theirs = deposits.DailyTotals(recorded)
   dates = rebuilt.map(deposit => deposit.date) + recorded.map(deposit => deposit.date)
   date = try dates.filter(day => ours.on(day) != theirs.on(day)).min_by(day => day.day_number())
   WrongDeposit { date, rebuilt: ours.on(date), recorded: theirs.on(date) }
+}
+
+spec fn lists_each_once(lines: [Line], count: Int) -> Bool {
+  (every line in lines { line.number <= count })
+    and every i in 0..count { lines.count(line => line.number == i + 1) == 1 }
+}
+
+// This reads the fields for itself, so that a slip in `rebuilt_figure` or `recorded_figure` can't
+// change the claims too.
+spec fn agrees(ours: Installment, line: Line, step: Step) -> Bool {
+  match step {
+    :gross => line.gross is none or line.gross == ours.gross
+    :fee_percent => line.fee_percent is none or line.fee_percent == ours.fee_percent
+    :fee => line.fee is none or line.fee == ours.fee
+    :due_on => line.due_on is none or line.due_on == ours.due_on
+    :paid_on => line.paid_on is none or line.paid_on == ours.paid_on
+    :days_early => line.days_early is none or line.days_early == ours.days_early()
+    :discount_percent => line.discount_percent is none
+      or line.discount_percent == ours.discount_percent
+      or ours.days_early() <= 0
+    :discount => line.discount is none or line.discount == ours.discount
+    :net => line.net is none or line.net == ours.net()
+  }
+}
+
+spec fn line_agrees(installments: [Installment], line: Line, step: Step) -> Bool {
+  line.number <= installments.size and agrees(installments[line.number - 1], line, step)
+}
+
+spec fn all_agree(installments: [Installment], lines: [Line], step: Step) -> Bool {
+  every line in lines { line_agrees(installments, line, step) }
+}
+
+spec fn is_first_figure(wrong: WrongFigure, installments: [Installment], lines: [Line]) -> Bool {
+  (any line in lines {
+    line.number == wrong.number and not line_agrees(installments, line, wrong.step)
+  })
+    and (every line in lines {
+      line.number >= wrong.number or line_agrees(installments, line, wrong.step)
+    })
+    and every step: Step {
+      Int(step) >= Int(wrong.step) or all_agree(installments, lines, step)
+    }
+}
+
+spec fn is_first_deposit(wrong: WrongDeposit, rebuilt: [Deposit], recorded: [Deposit]) -> Bool {
+  wrong.rebuilt != wrong.recorded
+    and wrong.rebuilt.units == deposits.centavos_on(rebuilt, wrong.date)
+    and wrong.recorded.units == deposits.centavos_on(recorded, wrong.date)
+    and every date: Date {
+      date >= wrong.date
+        or deposits.centavos_on(rebuilt, date) == deposits.centavos_on(recorded, date)
+    }
 }
