@@ -32,15 +32,15 @@ pub fn Calendar.is_business_day(self, date: Date) -> Bool {
   date.weekday() <= 5 and not @holidays.has(date)
 }
 
+spec fn Calendar.is_closed(self, date: Date) -> Bool {
+  date.weekday() is 6 | 7 or @holidays.has(date)
+}
+
 // Whether `moved` is the first business day on or after `date`.
 pub spec fn Calendar.moves_to(self, date: Date, moved: Date) -> Bool {
-  date.day_number() <= moved.day_number()
-    and @is_business_day(moved)
-    and every day: time.DayNumber {
-      if date.day_number() <= day < moved.day_number() {
-        not @is_business_day(Date.from_day_number(day))
-      }
-    }
+  date.day_number() <= moved.day_number() and not @is_closed(moved) and every day: time.DayNumber {
+    if date.day_number() <= day < moved.day_number() { @is_closed(Date.from_day_number(day)) }
+  }
 }
 
 // Returns the first business day on or after `date`, or none if that's past the year 9999.

@@ -8,7 +8,7 @@ import ./split { Count, Remainder }
 pub data FeeBand { from: Count, to: Count, percent: Percent }
   where from <= to, "has a \"from\" that's above its \"to\""
 
-pub fn FeeBand.covers(self, count: Int) -> Bool { @from <= count <= @to }
+fn FeeBand.covers(self, count: Int) -> Bool { @from <= count <= @to }
 
 fn are_disjoint(bands: [FeeBand]) -> Bool {
   every i in 0..bands.size {
@@ -56,10 +56,10 @@ pub fn parse(text: Str) -> Contract { json.decode_strict<Contract>(text) }
 
 pub fn Contract.fee_percent(self, count: Count) -> Percent? {
   claim every band in @fees {
-    if band.covers(count) { result == band.percent }
+    if band.from <= count <= band.to { result == band.percent }
   }
 
-  claim (result is none) == @fees.all(band => not band.covers(count))
+  claim (result is none) == @fees.all(band => count < band.from or band.to < count)
 
   @fees.first_where(band => band.covers(count))?.percent
 }

@@ -9,7 +9,7 @@ import ./split { Count }
 pub type SaleAmount = Reais where it > 0, "must be above zero"
 
 // An early-payment rate is for a month of this many days.
-pub const days_per_month = 30
+const days_per_month = 30
 
 // The merchant asked to receive the installments from `first` to `last`, inclusive, on `date`.
 pub data EarlyRequest { first: Count, last: Count, date: Date } where first <= last
@@ -75,6 +75,11 @@ pub Problem is Shown {
 }
 
 pub fn rebuild(sale: Sale, contract: Contract, calendar: Calendar) -> Payout {
+  // This carries the claims of `installments_of` over to the payout.
+  claim if succeeds {
+    result.installments == installments_of(sale, contract, calendar)
+  }
+
   // No deposit is dated on a weekend or a listed holiday.
   claim if succeeds {
     every deposit in result.deposits {
@@ -132,7 +137,8 @@ fn installments_of(sale: Sale, contract: Contract, calendar: Calendar) -> List<I
     every installment in result {
       installment.days_early() >= 0
         and if installment.discount > 0 {
-          installment.days_early() > 0 and sale.early.any(asked => asked.covers(installment.number))
+          installment.days_early() > 0
+            and sale.early.any(asked => asked.first <= installment.number <= asked.last)
         }
     }
   }
@@ -224,7 +230,7 @@ spec fn has_right_due_date(
 }
 
 spec fn has_right_payment_date(installment: Installment, sale: Sale, calendar: Calendar) -> Bool {
-  match sale.early.first_where(request => request.covers(installment.number)) {
+  match sale.early.first_where(asked => asked.first <= installment.number <= asked.last) {
     some(request) if request.date < installment.due_on =>
       calendar.moves_to(request.date, installment.paid_on)
     else => installment.paid_on == installment.due_on
