@@ -8,7 +8,7 @@ pub data InvalidLine { line_number: Int }
 
 InvalidLine is Shown {
   fn text(self) -> LogLine {
-    "line {@line_number} should start with a date such as 2027-12-25"
+    "line {@line_number} should have one date, at its start, as in 2027-12-25 Natal"
   }
 }
 
@@ -22,7 +22,14 @@ pub fn parse(text: Str) -> Calendar {
 
     first_word = line.words().first() else panic("the line isn't blank")
     date = Date.parse(first_word) else fail InvalidLine { line_number: index + 1 }
-    if not calendar.holidays.has(date) { calendar.holidays[date] = line[first_word.size..].trim() }
+    name = line[first_word.size..].trim()
+
+    // A second date, as in "2027-02-08 to 2027-02-09", would pass for a name and be lost.
+    if name.words().any(word => Date.parse(word) is not none) {
+      fail InvalidLine { line_number: index + 1 }
+    }
+
+    if not calendar.holidays.has(date) { calendar.holidays[date] = name }
   }
 
   calendar

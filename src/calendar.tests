@@ -34,6 +34,21 @@ test "a line with no date is refused, and not skipped" {
   expect parse("2027-01-01\n\n{line}") fails InvalidLine { line_number: 3 }
 }
 
+test "a second date on a line is refused, and not taken for a name" {
+  text = each("2027-02-08 to 2027-02-09 Carnaval", "2027-02-08 Carnaval\r2027-02-09 Carnaval")
+  expect parse(text) fails InvalidLine { line_number: 1 }
+}
+
+test "a stray character on a line of its own is skipped only if it's a space or a #" {
+  byte = u8(each(0..128))
+  line = "{Char(byte)}"
+  if byte.is_space() or byte == '#' {
+    expect parse(line).holidays.is_empty()
+  } else {
+    expect parse(line) fails InvalidLine { line_number: 1 }
+  }
+}
+
 test "a calendar covers only the years in which it lists a holiday" {
   expect holidays().covers(2027)
   expect not holidays().covers(2028)

@@ -51,7 +51,7 @@ test "a bad file is refused, by its option" with scenarios {
 
     write_file("holidays.txt", "2027-01-01\n25/12/2027\n")
     expect run_command(sale)
-      == refused("--holidays: line 2 should start with a date such as 2027-12-25")
+      == refused("--holidays: line 2 should have one date, at its start, as in 2027-12-25 Natal")
 
     write_file("contract.json", `{"fees": []}`)
     expect run_command(sale) == refused(`--contract: "remainder": is needed`)
