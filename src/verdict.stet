@@ -29,11 +29,7 @@ fn describe(difference: Difference, payout: Payout) -> Text {
   (subject, rebuilt, recorded) = match difference {
     :listing(number, times) => {
       expected = if number <= payout.installments.size { 1 } else { 0 }
-      (
-        "whether there's an installment {number}",
-        describe_listing(expected),
-        describe_listing(times),
-      )
+      ("the entry for installment {number}", describe_listing(expected), describe_listing(times))
     }
     :figure(wrong) => (
       "the {wrong.step.title} of installment {wrong.number}",

@@ -30,7 +30,7 @@ test "each kind of figure is written in its own way" {
 
 test "a missing, repeated or extra installment is named" {
   expect lines_for(record_text.replace(`"number": 2`, `"number": 3`))[..3] == [
-    "First difference: whether there's an installment 2",
+    "First difference: the entry for installment 2",
     "Rebuilt:  listed once",
     "Recorded: not listed",
   ]
