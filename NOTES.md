@@ -24,3 +24,26 @@ deposit, so the owner should confirm them.
    negative.
 6. I'm never told that the bank's figures agree when one of them differs, and the step that's named
    is the first that does.
+
+## Other rules
+
+- A requested early date moves to a business day first. If that's on or after the due date, the
+  installment is paid on its due date with no discount, and the report says why.
+- Every request is taken to have been granted. If the bank turned one down, its record differs at
+  the payment date.
+- A request is refused if it's dated before the sale, names an installment that the sale doesn't
+  have, or overlaps another request. The day of the sale itself is allowed.
+- A discount of over 100% is refused, and not capped.
+- A fee table's bands can't overlap. A sale whose number of installments is in no band is refused.
+- Every installment's date counts from the sale, so moving one doesn't shift the next. A monthly
+  schedule uses the last day of a month that's too short.
+- The number of installments has no limit, but a payment after the year 9999 is refused.
+- A sale has to be above zero. With fewer centavos than installments, some installments are R$ 0,00.
+- `--amount` takes 1234.56, 1234,56 or 1.234,56. It refuses 1.000 and 1,000, which could be misread.
+- No holiday is built in. The report warns if a due date or a payment falls in a year for which the
+  calendar lists none.
+- A calendar line with no date at its start, or with a second date, is refused.
+- A contract or a record with an unknown name is refused, and so is a figure that's negative or too
+  precise: amounts have two decimal places, and percentages four. Only `days_early` may be negative.
+- A record covers one sale. Its credits on one day are added up, and its lists may be in any order.
+- The report is in English, with Brazilian separators in amounts and percentages.
