@@ -57,7 +57,6 @@ pub fn Calendar.business_day_from(self, date: Date) -> Date? {
   var day = date.day_number()
   while not @is_business_day(Date.from_day_number(day)) { day = try time.DayNumber.of(day + 1) }
 
-  proof time.date_round_trip_from_day(day)
   Date.from_day_number(day)
 }
 

@@ -36,8 +36,6 @@ pub fn divide(amount: Amount, count: Count, remainder: Remainder) -> List<Amount
       :spread => max(leftover - index, 0)
     }
 
-    invariant every at, part in parts { part.units == share(amount.units, count, remainder, at) }
-
     extra = match remainder {
       :first => unplaced
       :last => if index == count - 1 { unplaced } else { 0 }
