@@ -42,7 +42,9 @@ deposit, so the owner should confirm them.
 - `--amount` takes 1234.56, 1234,56 or 1.234,56. It refuses 1.000 and 1,000, which could be misread.
 - No holiday is built in. The report warns if a due date or a payment falls in a year for which the
   calendar lists none.
-- A calendar line with no date at its start, or with a second date, is refused.
+- A calendar line with no date at its start, or with a second date anywhere in it, is refused. Only
+  a real day that's written as 2027-02-09 is a date, so "09/02" after one is part of its name.
+- A calendar's lines end with LF or CR LF. A comment with a CR inside it is refused.
 - A contract or a record with an unknown name is refused, and so is a figure that's negative or too
   precise: amounts have two decimal places, and percentages four. Only `days_early` may be negative.
 - A record covers one sale. Its credits on one day are added up, and its lists may be in any order.

@@ -1,6 +1,8 @@
 // The days on which a bank makes deposits.
 import time { Date }
 
+const date_size = "2027-12-25".size
+
 // Each holiday has a name, which may be empty.
 pub data Calendar { holidays: Map<Date, Text> = Map() }
 
@@ -16,24 +18,35 @@ InvalidLine is Shown {
 // those that start with #. Of two holidays on one day, the first gives the name.
 pub fn parse(text: Str) -> Calendar {
   var calendar = Calendar {}
-  for index, raw_line in text.trim_prefix("\u{feff}").lines() {
+  for index, raw_line in text.lines() {
     line = raw_line.trim()
-    if line.is_empty() or line.starts_with("#") { continue }
+    if is_skipped(line) { continue }
 
-    first_word = line.words().first() else panic("the line isn't blank")
-    date = Date.parse(first_word) else fail InvalidLine { line_number: index + 1 }
-    name = line[first_word.size..].trim()
-
-    // A second date, as in "2027-02-08 to 2027-02-09", would pass for a name and be lost.
-    if name.words().any(word => Date.parse(word) is not none) {
-      fail InvalidLine { line_number: index + 1 }
-    }
-
-    if not calendar.holidays.has(date) { calendar.holidays[date] = name }
+    date = only_date(line) else fail InvalidLine { line_number: index + 1 }
+    if not calendar.holidays.has(date) { calendar.holidays[date] = line[date_size..].trim() }
   }
 
   calendar
 }
+
+// An editor shows what follows a CR on a line of its own, so it can't pass for part of a comment.
+fn is_skipped(line: Str) -> Bool {
+  line.is_empty() or (line.starts_with("#") and not line.has('\r'))
+}
+
+// Returns the date that's a line's first word, unless the line has a second. That one, as in
+// "2027-02-08 (e 2027-02-09)", would pass for a name and be lost.
+fn only_date(line: [u8]) -> Date? {
+  if line.size > date_size and not line[date_size].is_space() { return none }
+
+  for at in 1..line.size {
+    if date_at(line, at) is not none { return none }
+  }
+
+  date_at(line, 0)
+}
+
+fn date_at(line: [u8], at: Size) -> Date? { Date.parse(try line.slice(at, at + date_size)) }
 
 pub fn Calendar.is_business_day(self, date: Date) -> Bool {
   date.weekday() <= 5 and not @holidays.has(date)

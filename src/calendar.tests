@@ -39,6 +39,20 @@ test "a second date on a line is refused, and not taken for a name" {
   expect parse(text) fails InvalidLine { line_number: 1 }
 }
 
+test "a second date is refused whatever stands next to it" {
+  (before, after) = each(("e ", ", Carnaval"), ("(", ")"), ("Carnaval;", ""), ("até\u{a0}", "."))
+  expect parse("2027-02-08 {before}2027-02-09{after}") fails InvalidLine { line_number: 1 }
+}
+
+test "a comment can't swallow the lines of a file that ends them with CR alone" {
+  expect parse("# Feriados\r2027-02-08 Carnaval\r") fails InvalidLine { line_number: 1 }
+}
+
+test "a holiday can be commented out, and a name can have numbers" {
+  calendar = parse(" # 2027-02-08 Carnaval\r\n2027-07-09 9 de Julho, Lei 9.497/1997")
+  expect calendar.holidays == Map.of_pairs([(date("2027-07-09"), "9 de Julho, Lei 9.497/1997")])
+}
+
 test "a stray character on a line of its own is skipped only if it's a space or a #" {
   byte = u8(each(0..128))
   line = "{Char(byte)}"
