@@ -17,9 +17,35 @@ InvalidLine is Shown {
 // Reads a holiday from each line, as in "2027-12-25 Natal". Blank lines are skipped, and so are
 // those that start with #. Of two holidays on one day, the first gives the name.
 pub fn parse(text: Str) -> Calendar {
+  spec lines = text.lines()
+
+  // No holiday is lost: a date that's written anywhere outside a comment is kept.
+  claim if succeeds {
+    every line in lines { is_comment(line) or has_dates_of(result, line) }
+  }
+
+  // No holiday is made up.
+  claim if succeeds {
+    every date, _ in result.holidays {
+      any line in lines { written_date(line.trim(), 0) == date }
+    }
+  }
+
+  // A file is refused only for a bad line, and the line that's named is the first.
+  claim fails == any line in lines { not is_valid(line) }
+  claim if fails InvalidLine { line_number } {
+    1 <= line_number <= lines.size
+      and not is_valid(lines[line_number - 1])
+      and every line in lines[..line_number - 1] { is_valid(line) }
+  }
+
   var calendar = Calendar {}
   for index, raw_line in text.lines() {
+    invariant every done in lines[..index] { is_valid(done) }
+    invariant every done in lines[..index] { is_comment(done) or has_dates_of(calendar, done) }
+
     line = raw_line.trim()
+    proof trim_keeps_dates(raw_line)
     if is_skipped(line) { continue }
 
     date = only_date(line) else fail InvalidLine { line_number: index + 1 }
@@ -37,6 +63,8 @@ fn is_skipped(line: Str) -> Bool {
 // Returns the date that's a line's first word, unless the line has a second. That one, as in
 // "2027-02-08 (e 2027-02-09)", would pass for a name and be lost.
 fn only_date(line: [u8]) -> Date? {
+  claim result == if is_holiday_line(line) { written_date(line, 0) } else { none }
+
   if line.size > date_size and not line[date_size].is_space() { return none }
 
   for at in 1..line.size {
@@ -46,7 +74,51 @@ fn only_date(line: [u8]) -> Date? {
   date_at(line, 0)
 }
 
-fn date_at(line: [u8], at: Size) -> Date? { Date.parse(try line.slice(at, at + date_size)) }
+fn date_at(line: [u8], at: Size) -> Date? {
+  claim result == written_date(line, at)
+
+  Date.parse(try line.slice(at, at + date_size))
+}
+
+// The claims read dates for themselves, so that a slip in `date_at` can't change them too.
+spec fn written_date(line: [u8], at: Int) -> Date? {
+  if 0 <= at <= line.size - 10 { time.parsed_date(line[at..at + 10]) } else { none }
+}
+
+spec fn is_comment(line: [u8]) -> Bool {
+  line.trim().starts_with("#") and not line.trim().has('\r')
+}
+
+spec fn has_dates_of(calendar: Calendar, line: [u8]) -> Bool {
+  every at in 0..line.size {
+    if written_date(line, at) is some(date) { calendar.holidays.has(date) }
+  }
+}
+
+spec fn is_holiday_line(line: [u8]) -> Bool {
+  written_date(line, 0) is not none
+    and (line.size == 10 or line[10].is_space())
+    and every at in 1..line.size { written_date(line, at) is none }
+}
+
+spec fn is_valid(line: [u8]) -> Bool {
+  line.trim().is_empty() or is_comment(line) or is_holiday_line(line.trim())
+}
+
+proof fn trim_keeps_dates(line: [u8]) {
+  spec start = spaces_from(line, 0)
+  spec end = spaces_back(line, start, line.size)
+
+  claim every at in 0..line.size {
+    if written_date(line, at) is some(date) { written_date(line.trim(), at - start) == date }
+  }
+
+  prove every i in 0..start { line[i].is_space() }
+  prove every i in end..line.size { line[i].is_space() }
+  prove every at in 0..line.size {
+    if written_date(line, at) is not none { start <= at and at + 10 <= end }
+  }
+}
 
 pub fn Calendar.is_business_day(self, date: Date) -> Bool {
   date.weekday() <= 5 and not @holidays.has(date)
