@@ -29,15 +29,39 @@ pub type Schedule =
 
 pub Schedule is Json { tag = :member("type") }
 
+// Whether the schedule puts this installment on `date`.
+pub spec fn Schedule.gives(self, sold_on: Date, number: Int, date: Date) -> Bool {
+  match self {
+    :days(intervals) =>
+      date.day_number() - sold_on.day_number() == intervals.first + intervals.then * (number - 1)
+    :monthly => (date.year - sold_on.year) * 12 + date.month - sold_on.month == number
+      and date.day == min(sold_on.day, time.days_in_month(date.year, date.month))
+  }
+}
+
 // Returns an installment's date before weekends and holidays are considered, or none if that's past
 // the year 9999. It counts from the sale, so a short month doesn't shift the later installments.
 pub fn Schedule.date_of(self, sold_on: Date, number: Count) -> Date? {
+  // It finds the schedule's date if there is one, and no other.
+  claim every date: Date { (result == date) == @gives(sold_on, number, date) }
+
+  // Nothing is due on or before the day of the sale.
+  claim if result is some(date) { date > sold_on }
+
   match self {
     :days(intervals) => {
       days = i128(intervals.first) + i128(intervals.then) * (number - 1)
       sold_on.plus_days(try Int.of(days))
     }
     :monthly => sold_on.plus_months(number)
+  }
+}
+
+// A later installment is never scheduled for the same day as an earlier one, or before it.
+pub proof fn dates_rise(schedule: Schedule, sold_on: Date, earlier: Count, later: Count) {
+  require earlier < later
+  claim if schedule.date_of(sold_on, later) is some(second) {
+    schedule.date_of(sold_on, earlier) is some(first) and first < second
   }
 }
 

@@ -37,8 +37,19 @@ pub data Installment {
 } where discount <= gross - fee
 
 pub fn Installment.after_fee(self) -> Amount { @gross - @fee }
-pub fn Installment.net(self) -> Amount { @after_fee() - @discount }
-pub fn Installment.days_early(self) -> Int { time.days_between(@paid_on, @due_on) }
+
+// Other claims rely on the next two functions, so each has a claim of its own.
+pub fn Installment.net(self) -> Amount {
+  claim result.units + @fee.units + @discount.units == @gross.units
+
+  @after_fee() - @discount
+}
+
+pub fn Installment.days_early(self) -> Int {
+  claim @paid_on.day_number() + result == @due_on.day_number()
+
+  time.days_between(@paid_on, @due_on)
+}
 
 // A payout keeps what it was worked out from, so that it can be explained.
 pub type Payout {
@@ -225,7 +236,7 @@ spec fn has_right_due_date(
   contract: Contract,
   calendar: Calendar,
 ) -> Bool {
-  contract.schedule.date_of(sale.date, installment.number) == installment.scheduled_on
+  contract.schedule.gives(sale.date, installment.number, installment.scheduled_on)
     and calendar.moves_to(installment.scheduled_on, installment.due_on)
 }
 
