@@ -88,8 +88,10 @@ pub fn first_difference(payout: Payout, record: Record) -> Difference? {
   }
 
   // A difference that's named is real, and is the first of its stage.
-  claim if result is some(:listing(_, _)) {
-    record.installments is some(lines) and not lists_each_once(lines, installments.size)
+  claim if result is some(:listing(number, times)) {
+    record.installments is some(lines)
+      and not lists_each_once(lines, installments.size)
+      and is_first_listing(number, times, lines, installments.size)
   }
 
   claim if result is some(:figure(wrong)) {
@@ -98,6 +100,11 @@ pub fn first_difference(payout: Payout, record: Record) -> Difference? {
 
   claim if result is some(:deposit(wrong)) {
     record.deposits is some(recorded) and is_first_deposit(wrong, reached, recorded)
+  }
+
+  // The two figures that are shown differ, and each is its own side's.
+  claim if result is some(:figure(wrong)) {
+    record.installments is some(lines) and shows_both_sides(wrong, installments, lines)
   }
 
   if record.installments is some(lines) {
@@ -119,6 +126,7 @@ pub fn deposits_reached(payout: Payout, record: Record) -> List<Deposit> {
 
 fn wrong_listing(count: Size, lines: [Line]) -> (Count, Size)? {
   claim (result is none) == lists_each_once(lines, count)
+  claim if result is some((number, times)) { is_first_listing(number, times, lines, count) }
 
   var times = List<Size>.filled(count, 0)
   for at, line in lines {
@@ -144,6 +152,7 @@ fn wrong_figure(installments: [Installment], lines: [Line]) -> WrongFigure? {
   }
 
   claim if result is some(wrong) { is_first_figure(wrong, installments, lines) }
+  claim if result is some(wrong) { shows_both_sides(wrong, installments, lines) }
 
   for step in Step.all {
     wrong = lines.filter_map(line => compare(installments[line.number - 1], line, step))
@@ -155,6 +164,7 @@ fn wrong_figure(installments: [Installment], lines: [Line]) -> WrongFigure? {
 
 fn compare(installment: Installment, line: Line, step: Step) -> WrongFigure? {
   claim (result is none) == agrees(installment, line, step)
+  claim if result is some(wrong) { has_figures_of(wrong, installment, line) }
 
   rebuilt = try rebuilt_figure(installment, step)
   recorded = try recorded_figure(line, step)
@@ -185,6 +195,18 @@ fn wrong_deposit(rebuilt: [Deposit], recorded: [Deposit]) -> WrongDeposit? {
 spec fn lists_each_once(lines: [Line], count: Int) -> Bool {
   (every line in lines { line.number <= count })
     and every i in 0..count { lines.count(line => line.number == i + 1) == 1 }
+}
+
+// An installment that the sale doesn't have is named before one that's missing or repeated.
+spec fn is_first_listing(number: Int, times: Int, lines: [Line], count: Int) -> Bool {
+  times == lines.count(line => line.number == number)
+    and if number > count {
+      times > 0
+    } else {
+      times != 1
+        and (every line in lines { line.number <= count })
+        and every i in 0..number - 1 { lines.count(line => line.number == i + 1) == 1 }
+    }
 }
 
 // This reads the fields for itself, so that a slip in `rebuilt_figure` or `recorded_figure` can't
@@ -223,6 +245,29 @@ spec fn is_first_figure(wrong: WrongFigure, installments: [Installment], lines: 
     and every step: Step {
       Int(step) >= Int(wrong.step) or all_agree(installments, lines, step)
     }
+}
+
+// Like `agrees`, this reads the fields for itself.
+spec fn has_figures_of(wrong: WrongFigure, ours: Installment, line: Line) -> Bool {
+  match (wrong.step, wrong.rebuilt, wrong.recorded) {
+    (:gross, :amount(a), :amount(b)) => a == ours.gross and b == line.gross
+    (:fee_percent, :percent(a), :percent(b)) => a == ours.fee_percent and b == line.fee_percent
+    (:fee, :amount(a), :amount(b)) => a == ours.fee and b == line.fee
+    (:due_on, :date(a), :date(b)) => a == ours.due_on and b == line.due_on
+    (:paid_on, :date(a), :date(b)) => a == ours.paid_on and b == line.paid_on
+    (:days_early, :days(a), :days(b)) => a == ours.days_early() and b == line.days_early
+    (:discount_percent, :percent(a), :percent(b)) =>
+      a == ours.discount_percent and b == line.discount_percent
+    (:discount, :amount(a), :amount(b)) => a == ours.discount and b == line.discount
+    (:net, :amount(a), :amount(b)) => a == ours.net() and b == line.net
+    else => false
+  }
+}
+
+spec fn shows_both_sides(wrong: WrongFigure, installments: [Installment], lines: [Line]) -> Bool {
+  wrong.rebuilt != wrong.recorded and wrong.number <= installments.size and any line in lines {
+    line.number == wrong.number and has_figures_of(wrong, installments[wrong.number - 1], line)
+  }
 }
 
 spec fn is_first_deposit(wrong: WrongDeposit, rebuilt: [Deposit], recorded: [Deposit]) -> Bool {
