@@ -70,7 +70,6 @@ pub type Difference =
 // is found before its effects.
 pub fn first_difference(payout: Payout, record: Record) -> Difference? {
   spec installments = payout.installments
-  spec reached = deposits_reached(payout, record)
 
   // The record gets past a stage only if all of that stage agrees.
   claim if record.installments is some(lines) and result is not some(:listing(_, _)) {
@@ -83,7 +82,7 @@ pub fn first_difference(payout: Payout, record: Record) -> Difference? {
 
   claim if record.deposits is some(recorded) and result is none {
     every date: Date {
-      deposits.centavos_on(reached, date) == deposits.centavos_on(recorded, date)
+      centavos_owed(payout, record, date) == deposits.centavos_on(recorded, date)
     }
   }
 
@@ -99,7 +98,14 @@ pub fn first_difference(payout: Payout, record: Record) -> Difference? {
   }
 
   claim if result is some(:deposit(wrong)) {
-    record.deposits is some(recorded) and is_first_deposit(wrong, reached, recorded)
+    record.deposits is some(recorded)
+      and wrong.rebuilt != wrong.recorded
+      and wrong.rebuilt.units == centavos_owed(payout, record, wrong.date)
+      and wrong.recorded.units == deposits.centavos_on(recorded, wrong.date)
+      and every date: Date {
+        date >= wrong.date
+          or centavos_owed(payout, record, date) == deposits.centavos_on(recorded, date)
+      }
   }
 
   // The two figures that are shown differ, and each is its own side's.
@@ -121,6 +127,10 @@ pub fn first_difference(payout: Payout, record: Record) -> Difference? {
 
 // The rebuilt deposits that the record ought to have.
 pub fn deposits_reached(payout: Payout, record: Record) -> List<Deposit> {
+  claim every date: Date {
+    deposits.centavos_on(result, date) == centavos_owed(payout, record, date)
+  }
+
   payout.deposits.filter(deposit => record.reaches(deposit.date))
 }
 
@@ -190,6 +200,17 @@ fn wrong_deposit(rebuilt: [Deposit], recorded: [Deposit]) -> WrongDeposit? {
   dates = rebuilt.map(deposit => deposit.date) + recorded.map(deposit => deposit.date)
   date = try dates.filter(day => ours.on(day) != theirs.on(day)).min_by(day => day.day_number())
   WrongDeposit { date, rebuilt: ours.on(date), recorded: theirs.on(date) }
+}
+
+// A statement speaks for every day up to its last, and for that day too. This doesn't call
+// `Record.reaches`, so that a slip there can't change the claims too.
+pub spec fn is_after_statement(date: Date, record: Record) -> Bool {
+  record.deposits_through is some(last) and date > last
+}
+
+// What the record's deposits ought to come to on a day.
+spec fn centavos_owed(payout: Payout, record: Record, date: Date) -> Int {
+  if is_after_statement(date, record) { 0 } else { deposits.centavos_on(payout.deposits, date) }
 }
 
 spec fn lists_each_once(lines: [Line], count: Int) -> Bool {
