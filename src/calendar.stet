@@ -138,6 +138,14 @@ pub spec fn Calendar.moves_to(self, date: Date, moved: Date) -> Bool {
 // Returns the first business day on or after `date`, or none if that's past the year 9999.
 pub fn Calendar.business_day_from(self, date: Date) -> Date? {
   claim if result is some(moved) { @moves_to(date, moved) }
+  claim if result is none {
+    every day: time.DayNumber {
+      if day >= date.day_number() { @is_closed(Date.from_day_number(day)) }
+    }
+  }
+
+  claim never panics
+  claim terminates
 
   var day = date.day_number()
   while not @is_business_day(Date.from_day_number(day)) { day = try time.DayNumber.of(day + 1) }

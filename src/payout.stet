@@ -91,6 +91,16 @@ pub fn rebuild(sale: Sale, contract: Contract, calendar: Calendar) -> Payout {
     result.installments == installments_of(sale, contract, calendar)
   }
 
+  // A valid sale always gets its payout, since the reason for a refusal is always true.
+  claim if fails problem { has_problem(sale, contract, calendar, problem) }
+  claim never panics
+  claim terminates
+
+  // A sale that has any of those problems is refused.
+  claim if succeeds {
+    every problem: Problem { not has_problem(sale, contract, calendar, problem) }
+  }
+
   // No deposit is dated on a weekend or a listed holiday.
   claim if succeeds {
     every deposit in result.deposits {
@@ -118,6 +128,8 @@ pub fn rebuild(sale: Sale, contract: Contract, calendar: Calendar) -> Payout {
     amount: installment.net(),
   })
 
+  prove payments.sum(payment => payment.amount.units)
+    <= installments.sum(installment => installment.gross.units)
   Payout { sale, contract, calendar, installments, deposits: deposits.by_day(payments) }
 }
 
@@ -154,6 +166,11 @@ fn installments_of(sale: Sale, contract: Contract, calendar: Calendar) -> List<I
     }
   }
 
+  claim if fails problem { has_problem(sale, contract, calendar, problem) }
+  claim if succeeds {
+    every problem: Problem { not has_problem(sale, contract, calendar, problem) }
+  }
+
   for request in sale.early {
     if request.last > sale.installments { fail Problem.no_such_installment(request.last) }
     if request.date < sale.date { fail Problem.requested_before_sale(request.date) }
@@ -167,6 +184,8 @@ fn installments_of(sale: Sale, contract: Contract, calendar: Calendar) -> List<I
 
   var installments = List<Installment>()
   for index, gross in split.divide(sale.amount, sale.installments, contract.remainder) {
+    invariant every done in 1..=index { is_payable(sale, contract, calendar, done) }
+
     number = index + 1
     fee = money.portion(gross, fee_percent.units, money.whole, contract.rounding)
     scheduled_on = contract.schedule.date_of(sale.date, number) else fail Problem.past_calendar
@@ -174,6 +193,8 @@ fn installments_of(sale: Sale, contract: Contract, calendar: Calendar) -> List<I
     requested_on = sale.requested_date(number)
     paid_on = payment_date(due_on, requested_on, calendar)
     days_early = time.days_between(paid_on, due_on)
+    prove due_date(sale, contract, calendar, number) == due_on
+    prove days_gained(sale, contract, calendar, number) == days_early
     discount_percent: Percent = if days_early > 0 {
       contract.early_percent_per_month else fail Problem.no_early_rate
     } else {
@@ -222,6 +243,50 @@ fn discount_on(after_fee: Amount, monthly: Percent, days: Size, rounding: Roundi
   denominator = money.whole * days_per_month
   if numerator > denominator { return none }
   money.portion(after_fee, numerator, denominator, rounding)
+}
+
+// When each refusal applies.
+spec fn has_problem(sale: Sale, contract: Contract, calendar: Calendar, problem: Problem) -> Bool {
+  match problem {
+    :no_fee_band(count) =>
+      count == sale.installments and contract.fees.all(band => count < band.from or band.to < count)
+    :past_calendar => any number in 1..=sale.installments {
+      due_date(sale, contract, calendar, number) is none
+    }
+    :no_such_installment(number) =>
+      number > sale.installments and sale.early.any(asked => asked.last == number)
+    :requested_before_sale(date) => date < sale.date and sale.early.any(asked => asked.date == date)
+    :requested_twice(number) => sale.early.count(asked => asked.first <= number <= asked.last) > 1
+    :no_early_rate => contract.early_percent_per_month is none
+      and any number in 1..=sale.installments { days_gained(sale, contract, calendar, number) > 0 }
+    :discount_too_large(number) => number <= sale.installments
+      and contract.early_percent_per_month is some(rate)
+      and rate.units * days_gained(sale, contract, calendar, number) > 100 * 10_000 * 30
+  }
+}
+
+spec fn is_payable(sale: Sale, contract: Contract, calendar: Calendar, number: Count) -> Bool {
+  days = days_gained(sale, contract, calendar, number)
+  due_date(sale, contract, calendar, number) is not none
+    and sale.early.count(asked => asked.first <= number <= asked.last) <= 1
+    and match contract.early_percent_per_month {
+      some(rate) => rate.units * days <= 100 * 10_000 * 30
+      none => days <= 0
+    }
+}
+
+// The claims of `date_of` and `business_day_from` say exactly what each returns.
+spec fn due_date(sale: Sale, contract: Contract, calendar: Calendar, number: Count) -> Date? {
+  calendar.business_day_from(try contract.schedule.date_of(sale.date, number))
+}
+
+spec fn days_gained(sale: Sale, contract: Contract, calendar: Calendar, number: Count) -> Int {
+  request = sale.early.first_where(asked => asked.first <= number <= asked.last) else return 0
+  due_on = due_date(sale, contract, calendar, number) else return 0
+  if request.date >= due_on { return 0 }
+
+  paid_on = calendar.business_day_from(request.date) else return 0
+  due_on.day_number() - paid_on.day_number()
 }
 
 spec fn has_right_fee(installment: Installment, sale: Sale, contract: Contract) -> Bool {

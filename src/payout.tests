@@ -88,6 +88,16 @@ test "a discount never leaves the merchant owing money" {
   ) fails :discount_too_large(3)
 }
 
+test "a refusal says what to correct" {
+  expect "{Problem.past_calendar}" == "a payment would fall after the year 9999"
+  expect "{Problem.requested_before_sale(date("2027-01-06"))}"
+    == "the early payment on 2027-01-06 is before the sale"
+  expect "{Problem.requested_twice(2)}" == "installment 2 is in more than one early payment"
+  expect "{Problem.no_early_rate}" == "the contract has no rate for early payment"
+  expect "{Problem.discount_too_large(3)}"
+    == "the discount on installment 3 would be over 100%, so check the contract's rate"
+}
+
 test "installments that are paid on one day share a deposit" {
   expect with_early([early(2, 3, "2027-01-20")]).deposits
     == [deposit("2027-01-20", 620.12), deposit("2027-02-10", 323.37)]
