@@ -17,6 +17,10 @@ pub fn by_day(payments: [Deposit]) -> List<Deposit> {
     any payment in payments { payment.date == deposit.date }
   }
 
+  claim every payment in payments {
+    any deposit in result { deposit.date == payment.date }
+  }
+
   claim every i in 1..result.size { result[i - 1].date < result[i].date }
 
   var days = List<Deposit>()
@@ -24,6 +28,7 @@ pub fn by_day(payments: [Deposit]) -> List<Deposit> {
   for at, payment in in_order {
     invariant every date: Date { centavos_on(days, date) == centavos_on(in_order[..at], date) }
     invariant every i in 1..days.size { days[i - 1].date < days[i].date }
+    invariant every done in in_order[..at] { days.map(day => day.date).has(done.date) }
     invariant if days.last() is some(day) { at > 0 and day.date == in_order[at - 1].date }
 
     if edit days.last() is some(day) and day.date == payment.date {

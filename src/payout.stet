@@ -91,6 +91,11 @@ pub fn rebuild(sale: Sale, contract: Contract, calendar: Calendar) -> Payout {
     result.installments == installments_of(sale, contract, calendar)
   }
 
+  // A payout is explained by the inputs that it really came from.
+  claim if succeeds {
+    result.sale == sale and result.contract == contract and identical(result.calendar, calendar)
+  }
+
   // A valid sale always gets its payout, since the reason for a refusal is always true.
   claim if fails problem { has_problem(sale, contract, calendar, problem) }
   claim never panics
@@ -120,6 +125,22 @@ pub fn rebuild(sale: Sale, contract: Contract, calendar: Calendar) -> Payout {
     every date: Date {
       deposits.centavos_on(result.deposits, date) == net_on(result.installments, date)
     }
+  }
+
+  // Each day on which something is paid has one deposit, and they come in order.
+  claim if succeeds {
+    (every i in 1..result.deposits.size { result.deposits[i - 1].date < result.deposits[i].date })
+      and (every deposit in result.deposits {
+        any installment in result.installments { installment.paid_on == deposit.date }
+      })
+      and every installment in result.installments {
+        any deposit in result.deposits { deposit.date == installment.paid_on }
+      }
+  }
+
+  // No deposit is dated before the sale.
+  claim if succeeds {
+    every deposit in result.deposits { deposit.date >= sale.date }
   }
 
   installments = installments_of(sale, contract, calendar)
@@ -154,16 +175,8 @@ fn installments_of(sale: Sale, contract: Contract, calendar: Calendar) -> List<I
     }
   }
 
-  // Nobody pays for an early payment that they didn't ask for or didn't get, and nobody is paid
-  // late.
   claim if succeeds {
-    every installment in result {
-      installment.days_early() >= 0
-        and if installment.discount > 0 {
-          installment.days_early() > 0
-            and sale.early.any(asked => asked.first <= installment.number <= asked.last)
-        }
-    }
+    every installment in result { does_no_harm(installment, sale, calendar) }
   }
 
   claim if fails problem { has_problem(sale, contract, calendar, problem) }
@@ -186,39 +199,61 @@ fn installments_of(sale: Sale, contract: Contract, calendar: Calendar) -> List<I
   for index, gross in split.divide(sale.amount, sale.installments, contract.remainder) {
     invariant every done in 1..=index { is_payable(sale, contract, calendar, done) }
 
-    number = index + 1
-    fee = money.portion(gross, fee_percent.units, money.whole, contract.rounding)
-    scheduled_on = contract.schedule.date_of(sale.date, number) else fail Problem.past_calendar
-    due_on = calendar.business_day_from(scheduled_on) else fail Problem.past_calendar
-    requested_on = sale.requested_date(number)
-    paid_on = payment_date(due_on, requested_on, calendar)
-    days_early = time.days_between(paid_on, due_on)
-    prove due_date(sale, contract, calendar, number) == due_on
-    prove days_gained(sale, contract, calendar, number) == days_early
-    discount_percent: Percent = if days_early > 0 {
-      contract.early_percent_per_month else fail Problem.no_early_rate
-    } else {
-      0
-    }
-
-    discount = discount_on(gross - fee, discount_percent, days_early, contract.rounding)
-      else fail Problem.discount_too_large(number)
-
-    installments.push(Installment {
-      number,
-      gross,
-      fee_percent,
-      fee,
-      scheduled_on,
-      due_on,
-      requested_on,
-      paid_on,
-      discount_percent,
-      discount,
-    })
+    installments.push(installment_of(sale, contract, calendar, index + 1, gross, fee_percent))
   }
 
   installments
+}
+
+fn installment_of(
+  sale: Sale,
+  contract: Contract,
+  calendar: Calendar,
+  number: Count,
+  gross: Amount,
+  fee_percent: Percent,
+) -> Installment {
+  require number <= sale.installments
+  proved require contract.fee_percent(sale.installments) == fee_percent
+  proved require every request in sale.early { request.date >= sale.date }
+  claim if succeeds { result.number == number and result.gross == gross }
+  claim if succeeds { has_right_fee(result, sale, contract) }
+  claim if succeeds { has_right_due_date(result, sale, contract, calendar) }
+  claim if succeeds { has_right_payment_date(result, sale, calendar) }
+  claim if succeeds { has_right_discount(result, contract) }
+  claim if succeeds { does_no_harm(result, sale, calendar) }
+  claim if succeeds { is_payable(sale, contract, calendar, number) }
+  claim if fails problem { has_problem(sale, contract, calendar, problem) }
+
+  fee = money.portion(gross, fee_percent.units, money.whole, contract.rounding)
+  scheduled_on = contract.schedule.date_of(sale.date, number) else fail Problem.past_calendar
+  due_on = calendar.business_day_from(scheduled_on) else fail Problem.past_calendar
+  requested_on = sale.requested_date(number)
+  paid_on = payment_date(due_on, requested_on, calendar)
+  days_early = time.days_between(paid_on, due_on)
+  prove due_date(sale, contract, calendar, number) == due_on
+  prove days_gained(sale, contract, calendar, number) == days_early
+  discount_percent: Percent = if days_early > 0 {
+    contract.early_percent_per_month else fail Problem.no_early_rate
+  } else {
+    0
+  }
+
+  discount = discount_on(gross - fee, discount_percent, days_early, contract.rounding)
+    else fail Problem.discount_too_large(number)
+
+  Installment {
+    number,
+    gross,
+    fee_percent,
+    fee,
+    scheduled_on,
+    due_on,
+    requested_on,
+    paid_on,
+    discount_percent,
+    discount,
+  }
 }
 
 fn Sale.requested_date(self, number: Count) -> Date? {
@@ -306,7 +341,8 @@ spec fn has_right_due_date(
 }
 
 spec fn has_right_payment_date(installment: Installment, sale: Sale, calendar: Calendar) -> Bool {
-  match sale.early.first_where(asked => asked.first <= installment.number <= asked.last) {
+  covering = sale.early.first_where(asked => asked.first <= installment.number <= asked.last)
+  installment.requested_on == covering?.date and match covering {
     some(request) if request.date < installment.due_on =>
       calendar.moves_to(request.date, installment.paid_on)
     else => installment.paid_on == installment.due_on
@@ -314,12 +350,27 @@ spec fn has_right_payment_date(installment: Installment, sale: Sale, calendar: C
 }
 
 spec fn has_right_discount(installment: Installment, contract: Contract) -> Bool {
-  if installment.days_early() <= 0 { return installment.discount == 0 }
+  if installment.days_early() <= 0 {
+    return installment.discount == 0 and installment.discount_percent == 0
+  }
 
   after_fee = installment.gross.units - installment.fee.units
   exact = after_fee * installment.discount_percent.units * installment.days_early()
   contract.early_percent_per_month == installment.discount_percent
     and money.is_rounded(installment.discount.units, exact, 100 * 10_000 * 30, contract.rounding)
+}
+
+// Nobody pays for an early payment that they didn't ask for or didn't get. Nobody is paid late,
+// before the sale or on a closed day.
+spec fn does_no_harm(installment: Installment, sale: Sale, calendar: Calendar) -> Bool {
+  installment.days_early() >= 0
+    and installment.paid_on >= sale.date
+    and installment.paid_on.weekday() is not (6 | 7)
+    and not calendar.holidays.has(installment.paid_on)
+    and if installment.discount > 0 {
+      installment.days_early() > 0
+        and sale.early.any(asked => asked.first <= installment.number <= asked.last)
+    }
 }
 
 spec fn net_on(installments: [Installment], date: Date) -> Int {
