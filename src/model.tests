@@ -13,15 +13,27 @@ type Day = Int where 0 <= it <= 150
 type Centavos = Int where 1 <= it <= 20_000
 type Gap = Int where 1 <= it <= 35
 type Hundredths = Int where 0 <= it <= 10_000
-type Requests = List<Day?> where 1 <= it.size <= 12
+
+type Wish =
+  | on_time
+  | asked(Day)     // A new request, for this long after the sale.
+  | like_previous  // The previous installment's request, if it has one, covers this one too.
+
+type Wishes = List<Wish> where 1 <= it.size <= 12
+
+// A band starts where the one before it ends, and the last one runs to 12 installments or more.
+data Band { width: Width, fee: Hundredths }
+type Width = Int where 1 <= it <= 4
+type Bands = List<Band> where 1 <= it.size <= 6
 
 data Case {
   sold: Day,
   centavos: Centavos,
-  requests: Requests,  // For each installment, how long after the sale it was asked for.
+  wishes: Wishes,  // One for each installment.
   holidays: List<Day>,
   gaps: (Gap, Gap)?,  // None for a monthly schedule.
-  fee: Hundredths,
+  bands: Bands,
+  is_reversed: Bool,  // Whether the bands and the requests are given last to first.
   monthly_rate: Hundredths,
   remainder: Remainder,
   rounding: Rounding,
@@ -64,7 +76,7 @@ fn rounded(case: Case, numerator: Int, denominator: Int) -> Int {
 
 // Deals the centavos out like cards.
 fn shares(case: Case) -> List<Int> {
-  count = case.requests.size
+  count = case.wishes.size
   var dealt = List<Int>.filled(count, 0), left: Int = case.centavos
   while left >= count {
     for edit share in dealt { share += 1 }
@@ -84,17 +96,26 @@ fn shares(case: Case) -> List<Int> {
   dealt
 }
 
+fn fee_rate(case: Case) -> Int {
+  by_count = case.bands.flat_map(band => List.filled(band.width, band.fee))
+  by_count[min(case.wishes.size, by_count.size) - 1]
+}
+
+fn requested_day(case: Case, index: Int) -> Int? {
+  match case.wishes[index] {
+    :on_time => none
+    :asked(wait) => case.sold + wait
+    :like_previous => if index == 0 { none } else { requested_day(case, index - 1) }
+  }
+}
+
 // Returns none if a discount would be over 100%.
 fn model(case: Case) -> List<Row>? {
   var rows = List<Row>()
   for index, gross in shares(case) {
-    fee = rounded(case, gross * case.fee, 10_000)
+    fee = rounded(case, gross * fee_rate(case), 10_000)
     due = open_day(case, scheduled_day(case, index + 1))
-    paid = if case.requests[index] is some(wait) {
-      min(open_day(case, case.sold + wait), due)
-    } else {
-      due
-    }
+    paid = if requested_day(case, index) is some(day) { min(open_day(case, day), due) } else { due }
 
     if case.monthly_rate * (due - paid) > 300_000 { return none }
 
@@ -105,25 +126,41 @@ fn model(case: Case) -> List<Row>? {
   rows
 }
 
-fn rebuilt(case: Case) -> payout.Payout {
-  var sale = Sale {
-    date: date_at(case.sold),
-    amount: Reais.units(case.centavos),
-    installments: case.requests.size,
-  }
-
-  for index, request in reverse case.requests {
-    if request is some(wait) {
-      sale.early.push(EarlyRequest {
-        first: index + 1,
-        last: index + 1,
-        date: date_at(case.sold + wait),
-      })
+fn requests(case: Case) -> List<EarlyRequest> {
+  var listed = List<EarlyRequest>()
+  for index, wish in case.wishes {
+    if wish is :asked(wait) {
+      followers = case.wishes[index + 1..]
+      joined = followers.find_where(next => next is not :like_previous) else followers.size
+      date = date_at(case.sold + wait)
+      listed.push(EarlyRequest { first: index + 1, last: index + 1 + joined, date })
     }
   }
 
+  if case.is_reversed { listed.reversed() } else { listed }
+}
+
+fn fee_table(case: Case) -> List<FeeBand> {
+  var listed = List<FeeBand>(), from = 1
+  for index, band in case.bands {
+    to = max(from + band.width - 1, if index == case.bands.size - 1 { 12 } else { 0 })
+    listed.push(FeeBand { from, to, percent: Rate.units(band.fee * 100) })
+    from = to + 1
+  }
+
+  if case.is_reversed { listed.reversed() } else { listed }
+}
+
+fn rebuilt(case: Case) -> payout.Payout {
+  sale = Sale {
+    date: date_at(case.sold),
+    amount: Reais.units(case.centavos),
+    installments: case.wishes.size,
+    early: requests(case),
+  }
+
   terms = Contract {
-    fees: [FeeBand { from: 1, to: 12, percent: Rate.units(case.fee * 100) }],
+    fees: fee_table(case),
     remainder: case.remainder,
     schedule: if case.gaps is some((first, then)) {
       :days(Intervals { first, then })
