@@ -1,7 +1,7 @@
 // Finds the first step at which the bank's record differs from a rebuilt payout.
 import time { Date }
 import ./deposits { Deposit }
-import ./money { Amount, Percent }
+import ./money { Amount, Percent, Reais }
 import ./payout { Installment, Payout }
 import ./record { Line, Record }
 import ./split { Count }
@@ -125,8 +125,21 @@ pub fn first_difference(payout: Payout, record: Record) -> Difference? {
   :deposit(try wrong_deposit(deposits_reached(payout, record), recorded))
 }
 
+// How much less the record's deposits come to than they should. It's negative if the bank paid too
+// much, and none if the record has no deposits to compare.
+pub fn shortfall(payout: Payout, record: Record) -> Reais? {
+  claim (result is none) == (record.deposits is none)
+  claim if result is some(short) and record.deposits is some(recorded) {
+    recorded.sum(deposit => deposit.amount.units) + short.units == total_owed(payout, record)
+  }
+
+  recorded = (try record.deposits).sum(deposit => deposit.amount.units)
+  Reais.units(deposits_reached(payout, record).sum(deposit => deposit.amount.units) - recorded)
+}
+
 // The rebuilt deposits that the record ought to have.
-pub fn deposits_reached(payout: Payout, record: Record) -> List<Deposit> {
+fn deposits_reached(payout: Payout, record: Record) -> List<Deposit> {
+  claim result.sum(deposit => deposit.amount.units) == total_owed(payout, record)
   claim every date: Date {
     deposits.centavos_on(result, date) == centavos_owed(payout, record, date)
   }
@@ -204,13 +217,21 @@ fn wrong_deposit(rebuilt: [Deposit], recorded: [Deposit]) -> WrongDeposit? {
 
 // A statement speaks for every day up to its last, and for that day too. This doesn't call
 // `Record.reaches`, so that a slip there can't change the claims too.
-pub spec fn is_after_statement(date: Date, record: Record) -> Bool {
+spec fn is_after_statement(date: Date, record: Record) -> Bool {
   record.deposits_through is some(last) and date > last
 }
 
 // What the record's deposits ought to come to on a day.
 spec fn centavos_owed(payout: Payout, record: Record, date: Date) -> Int {
   if is_after_statement(date, record) { 0 } else { deposits.centavos_on(payout.deposits, date) }
+}
+
+spec fn total_owed(payout: Payout, record: Record) -> Int {
+  payout.deposits.sum(deposit => if is_after_statement(deposit.date, record) {
+    0
+  } else {
+    deposit.amount.units
+  })
 }
 
 spec fn lists_each_once(lines: [Line], count: Int) -> Bool {

@@ -99,3 +99,11 @@ test "a deposit isn't missing from a statement that ends before it" {
   expect compared(Record { ..statement, deposits_through: date("2027-02-10") })
     == differs("2027-02-10", 323.37, 0)
 }
+
+test "the shortfall counts only the deposits that a statement reaches" {
+  rebuilt = payout.rebuild(sale_with([early(2, 3, "2027-01-20")]), terms(), holidays())
+  statement = Record { deposits: [deposit("2027-01-20", 621)] }
+  expect shortfall(rebuilt, statement) == 322.49
+  expect shortfall(rebuilt, Record { ..statement, deposits_through: date("2027-02-09") }) == -0.88
+  expect shortfall(rebuilt, Record { installments: [] }) is none
+}

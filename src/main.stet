@@ -39,6 +39,16 @@ fn load<T: Owned, E: Shown>(option: Str, path: Path, parse: fn(Str) -> T fails E
 data Outcome { output: Text, exit_code: u8 = 0 }
 
 fn run(options: Options) -> Outcome {
+  // A record that's given is always compared. Its verdict ends the output, and sets the exit code.
+  claim if succeeds and options.record is not none {
+    any verdict.of(_, _) returned found {
+      result.output.ends_with(found.text)
+        and result.exit_code == if found.difference is none { 0 } else { 1 }
+    }
+  }
+
+  claim if succeeds and options.record is none { result.exit_code == 0 }
+
   sale = Sale {
     date: options.date,
     amount: options.amount.amount,
@@ -64,6 +74,20 @@ fn report_error(exit_code: u8, message: Str) -> u8 {
 }
 
 fn main() -> u8 {
+  // The exit code is 1 only if a difference was found, and is never 0 if one was.
+  claim if result == 1 {
+    any verdict.of(_, _) returned found { found.difference is not none }
+  }
+
+  claim if result == 0 {
+    every verdict.of(_, _) returned found { found.difference is none }
+  }
+
+  // With either of those codes, the whole report was printed.
+  claim if result <= 1 {
+    every run(_) returned outcome { io.printed() == outcome.output }
+  }
+
   options = cli.read<Options>("payout-check") catch e { return cli.report(e) }
   outcome = run(options) catch e {
     return match e {

@@ -7,6 +7,15 @@ import ./wording { day, days, percent, reais }
 pub data Verdict { difference: Difference?, text: Text }
 
 pub fn of(payout: Payout, record: Record) -> Verdict {
+  claim result.difference == comparison.first_difference(payout, record)
+
+  // Staff are told that the record agrees exactly when there's no difference.
+  claim result.text.starts_with(
+    "Comparison with the bank's record\n  Every figure in the record agrees.\n"
+  ) == (result.difference is none)
+  claim result.text.starts_with("Comparison with the bank's record\n  First difference: ")
+    == (result.difference is not none)
+
   difference = comparison.first_difference(payout, record)
   var text = "Comparison with the bank's record\n"
   text += if difference is some(first) {
@@ -61,11 +70,11 @@ fn describe_figure(figure: Figure) -> Text {
 // Answers the merchant's own question, which is whether any money is missing.
 fn describe_shortfall(payout: Payout, record: Record) -> Text? {
   recorded = (try record.deposits).sum(deposit => deposit.amount)
-  rebuilt = comparison.deposits_reached(payout, record).sum(deposit => deposit.amount)
-  outcome = if recorded < rebuilt {
-    "{reais(rebuilt - recorded)} short"
-  } else if recorded > rebuilt {
-    "{reais(recorded - rebuilt)} too much"
+  short = try comparison.shortfall(payout, record)
+  outcome = if short > 0 {
+    "{reais(short)} short"
+  } else if short < 0 {
+    "{reais(-short)} too much"
   } else {
     "the right total"
   }

@@ -42,3 +42,9 @@ code=0
 check --installments 97070 > out 2> err || code=$?
 test "$code" = 2
 grep -q 'after the year 9999' err
+
+# A report that couldn't be written mustn't pass for a verdict.
+code=0
+check --installments 3 --record bank.json > /dev/full 2> err || code=$?
+test "$code" = 3
+grep -q 'the output is incomplete' err
