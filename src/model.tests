@@ -1,4 +1,5 @@
 // Compares the library with a slow, plain model that counts centavos and days one at a time.
+import random
 import time { Date }
 import ./calendar { Calendar }
 import ./contract { Contract, FeeBand, Intervals }
@@ -37,6 +38,31 @@ data Case {
   monthly_rate: Hundredths,
   remainder: Remainder,
   rounding: Rounding,
+}
+
+// Generated values lean toward the small and the extreme, so a plain Case seldom has several bands,
+// ranges and discounts at once. One that's drawn evenly from a seed often does.
+fn busy_case(seed: u64) -> Case {
+  var rng = random.new(seed)
+  Case {
+    sold: rng.between(0, 150),
+    centavos: rng.between(1, 20_000),
+    wishes: List.filled_by(rng.between(1, 12), _ => match rng.below(3) {
+      0 => Wish.on_time
+      1 => Wish.asked(rng.between(0, 150))
+      else => Wish.like_previous
+    }),
+    holidays: List.filled_by(rng.between(0, 40), _ => rng.between(0, 150)),
+    gaps: if rng.chance(0.5) { (rng.between(1, 35), rng.between(1, 35)) } else { none },
+    bands: List.filled_by(rng.between(1, 6), _ => Band {
+      width: rng.between(1, 4),
+      fee: rng.between(0, 900),
+    }),
+    is_reversed: rng.chance(0.5),
+    monthly_rate: rng.between(0, 500),
+    remainder: rng.choice(Remainder.all) else never,
+    rounding: rng.choice(Rounding.all) else never,
+  }
 }
 
 data Row { gross: Int, fee: Int, due: Int, paid: Int, discount: Int }
@@ -176,7 +202,7 @@ fn rebuilt(case: Case) -> payout.Payout {
   })
 }
 
-test "a payout matches the model" (case: Case) {
+fn expect_matches_model(case: Case) {
   rows = model(case) else {
     expect rebuilt(case) fails :discount_too_large(_)
     return
@@ -196,4 +222,19 @@ test "a payout matches the model" (case: Case) {
   }
 
   expect actual.deposits.map(it => (it.date, it.amount.units)) == deposits
+}
+
+test "a payout matches the model" (case: Case) { expect_matches_model(case) }
+
+test "a busy payout matches the model" (seed: u64) { expect_matches_model(busy_case(seed)) }
+
+test "busy cases often have a later fee band, and a range of discounted installments" {
+  rich = List.filled_by(200, seed => busy_case(u64(seed))).count(case => {
+    rows = model(case) else return false
+    fee_rate(case) != case.bands[0].fee and requests(case).any(request => {
+      rows[request.first - 1..request.last].count(row => row.discount > 0) > 1
+    })
+  })
+
+  expect rich >= 40
 }
