@@ -1,4 +1,5 @@
 import ./contract { Contract }
+import ./model
 import ./payout { Sale }
 import ./samples { date, early, holidays, sale, sale_with, terms }
 
@@ -69,4 +70,114 @@ test "a year that the calendar leaves out gets a warning" {
 
   // The due date sets the discount, so its year matters even if everything is paid before it.
   expect explained(Sale { ..long, early: [early(1, 12, "2027-06-02")] }).contains("in 2028,")
+}
+
+// What a line has to say, in order. It may have other words, but no other figure.
+type Phrases = List<Text>
+
+fn says(line: Str, phrases: Phrases) -> Bool {
+  var rest = line
+  for phrase in phrases {
+    (skipped, some(after)) = rest.cut_text(phrase) else return false
+    if skipped.bytes.any(byte => byte.is_digit()) { return false }
+    rest = after
+  }
+
+  not rest.bytes.any(byte => byte.is_digit())
+}
+
+fn dated(label: Str, from: Date, to: Date) -> Phrases {
+  if from == to { [label, day(to)] } else { [label, day(to), "moved from", day(from)] }
+}
+
+fn expected_terms(payout: Payout) -> List<Phrases> {
+  sale = payout.sale
+  var lines: List<Phrases> = [["Sale", reais(sale.amount), day(sale.date), "{sale.installments}"]]
+
+  leftover = sale.amount.units - sale.amount.units / sale.installments * sale.installments
+  if leftover > 0 {
+    lines.push(["leftover", reais(Reais.units(leftover)), payout.contract.remainder.description])
+  }
+
+  lines.push(match payout.contract.schedule {
+    :days(intervals) => [days(intervals.first), "after the sale", days(intervals.then)]
+    :monthly => ["monthly"]
+  })
+
+  lines.push(["rounded", payout.contract.rounding.description])
+  lines
+}
+
+fn expected_installment(it: Installment, count: Int) -> List<Phrases> {
+  is_early = it.paid_on < it.due_on
+  var lines: List<Phrases> = [["Installment", "{it.number} of {count}"]]
+  lines.push(dated("Due", it.scheduled_on, it.due_on))
+  if it.requested_on is some(requested) {
+    lines.push(
+      if is_early {
+        dated("Paid early", requested, it.paid_on)
+      } else {
+        ["Requested", day(requested), "no discount"]
+      }
+    )
+  }
+
+  lines.push([reais(it.gross), "share"])
+  lines.push(["-", reais(it.fee), "card fee", percent(it.fee_percent)])
+  if is_early {
+    gained = days(it.due_on.day_number() - it.paid_on.day_number())
+    basis = reais(it.gross - it.fee)
+    lines.push(["-", reais(it.discount), "discount", percent(it.discount_percent), basis, gained])
+  }
+
+  lines.push(["=", reais(it.gross - it.fee - it.discount), "net"])
+  lines
+}
+
+fn expected_lines(payout: Payout) -> List<Phrases> {
+  var lines = expected_terms(payout)
+  for deposit in payout.deposits {
+    lines.push(["Deposit", reais(deposit.amount), day(deposit.date)])
+    for it in payout.installments.filter(it => it.paid_on == deposit.date) {
+      lines += expected_installment(it, payout.sale.installments)
+    }
+  }
+
+  fees = payout.installments.sum(it => it.fee)
+  discounts = payout.installments.sum(it => it.discount)
+  lines.push(["In all"])
+  lines.push([reais(payout.sale.amount), "sale"])
+  lines.push(["-", reais(fees), "card fees"])
+  lines.push(["-", reais(discounts), "discounts"])
+  lines.push(["=", reais(payout.sale.amount - fees - discounts), "deposited"])
+
+  unlisted = [2027, 2028, 2029].filter(year => {
+    payout.installments.any(it => it.paid_on.year == year or it.due_on.year == year)
+      and not payout.calendar.holidays.keys().any(holiday => holiday.year == year)
+  })
+
+  if not unlisted.is_empty() {
+    lines.push(["Warning", unlisted.map(year => "{year}").join(", ")])
+  }
+
+  lines
+}
+
+fn expect_own_figures(payout: Payout) {
+  lines = explain(payout).lines().filter(line => not line.is_empty()).map(line => "{line}")
+  expected = expected_lines(payout)
+  expect lines.size == expected.size
+  for index, line in lines { expect says(line, expected[index]) }
+}
+
+test "every amount, rate and date in an explanation is the payout's" (seed: u64) {
+  expect_own_figures(model.rebuilt(model.busy_case(seed)))
+}
+
+test "an explanation has the payout's figures for a sale of any size" (
+  seed: u64,
+  amount: payout.SaleAmount,
+) {
+  small = model.rebuilt(model.busy_case(seed))
+  expect_own_figures(payout.rebuild(Sale { ..small.sale, amount }, small.contract, small.calendar))
 }

@@ -27,7 +27,7 @@ data Band { width: Width, fee: Hundredths }
 type Width = Int where 1 <= it <= 4
 type Bands = List<Band> where 1 <= it.size <= 6
 
-data Case {
+pub data Case {
   sold: Day,
   centavos: Centavos,
   wishes: Wishes,  // One for each installment.
@@ -41,8 +41,9 @@ data Case {
 }
 
 // Generated values lean toward the small and the extreme, so a plain Case seldom has several bands,
-// ranges and discounts at once. One that's drawn evenly from a seed often does.
-fn busy_case(seed: u64) -> Case {
+// ranges and discounts at once. One that's drawn evenly from a seed often does. Its rates are low
+// enough that it's never refused.
+pub fn busy_case(seed: u64) -> Case {
   var rng = random.new(seed)
   Case {
     sold: rng.between(0, 150),
@@ -177,7 +178,7 @@ fn fee_table(case: Case) -> List<FeeBand> {
   if case.is_reversed { listed.reversed() } else { listed }
 }
 
-fn rebuilt(case: Case) -> payout.Payout {
+pub fn rebuilt(case: Case) -> payout.Payout {
   sale = Sale {
     date: date_at(case.sold),
     amount: Reais.units(case.centavos),
