@@ -1,6 +1,10 @@
 // These tests run the real main on a simulated machine.
+import json
 import server/scenarios { CommandResult, run_command, write_file }
+import ./bank
+import ./model
 import ./samples
+import ./wording
 
 const files = "--contract contract.json --holidays holidays.txt"
 const sale = "--date 2027-01-07 --amount 1.000,00 --installments 3 {files}"
@@ -73,5 +77,28 @@ test "the exit code says whether the bank's record agrees" with scenarios {
     write_file("bank.json", "\{}")
     unread = run_command(check)
     expect unread.exit_code == 2 and unread.stdout == "" and unread.stderr.contains("--record")
+  })
+}
+
+// The options that staff would type for a sale.
+fn typed_options(entered: Sale) -> Text {
+  amount = wording.reais(entered.amount).trim_prefix("R$ ")
+  early = entered.early.map(asked => "--early {asked.first}-{asked.last}:{asked.date}").join(" ")
+  "--date {entered.date} --amount {amount} --installments {entered.installments} {early}"
+}
+
+test "any sale gets its own report, and exits with 1 just if the bank erred" (seed: u64)
+    with scenarios {
+  rebuilt = model.rebuilt(model.busy_case(seed))
+  books = bank.keep_books(rebuilt, seed)
+  with_tool(() => {
+    write_file("contract.json", json.encode(rebuilt.contract))
+    write_file("holidays.txt", rebuilt.calendar.holidays.map((date, _) => "{date}\n").join(""))
+    write_file("bank.json", json.encode(books.record))
+    expect run_command("{typed_options(rebuilt.sale)} {files} --record bank.json")
+      == CommandResult {
+        exit_code: if books.mistake is none { 0 } else { 1 },
+        stdout: "{explanation.explain(rebuilt)}\n{verdict.of(rebuilt, books.record).text}",
+      }
   })
 }

@@ -1,3 +1,5 @@
+import ./bank
+import ./model
 import ./samples { early, holidays, record_text, sale_with, terms }
 
 // The verdict's lines, without its heading or their indents.
@@ -58,4 +60,37 @@ test "a record that agrees says what it left out" {
         + "due date, payment date, days early, early-payment rate, early-payment discount, "
         + "net amount, deposits.",
     ]
+}
+
+test "a verdict has the bank's mistake, if it made one, and the true shortfall" (seed: u64) {
+  rebuilt = model.rebuilt(model.busy_case(seed))
+  books = bank.keep_books(rebuilt, seed)
+  var expected: List<Text> = if books.mistake is some(mistake) {
+    [
+      "First difference: {mistake.subject}",
+      "Rebuilt:  {mistake.rebuilt}",
+      "Recorded: {mistake.recorded}",
+    ]
+  } else {
+    ["Every figure in the record agrees."]
+  }
+
+  final_day = (rebuilt.deposits.last() else never).date
+  through = books.record.deposits_through else final_day
+  owed = rebuilt.installments.filter(it => it.paid_on <= through).sum(it => it.net())
+  paid = (books.record.deposits else never).sum(credit => credit.amount)
+  outcome = if paid == owed {
+    "the right total"
+  } else if paid < owed {
+    "{reais(owed - paid)} short"
+  } else {
+    "{reais(paid - owed)} too much"
+  }
+
+  expected.push("The bank's deposits come to {reais(paid)}, which is {outcome}.")
+  if through < final_day {
+    expected.push("Not in the record, so not checked: deposits after {day(through)}.")
+  }
+
+  expect of(rebuilt, books.record).text.lines()[1..].map(line => "{line.trim()}") == expected
 }

@@ -1,0 +1,134 @@
+// A bank that records a payout, with at most one mistake, and knows what should be said about it.
+import random { Rng }
+import time { Date }
+import ./comparison { Step }
+import ./deposits { Deposit }
+import ./money { Rate, Reais }
+import ./payout { Installment, Payout }
+import ./record { Line, Record }
+import ./wording { day, days, percent, reais }
+
+pub data Mistake { subject: Text, rebuilt: Text, recorded: Text }
+pub data Books { record: Record, mistake: Mistake? }
+
+pub fn keep_books(payout: Payout, seed: u64) -> Books {
+  var rng = random.stream(seed, 1)
+  var lines = payout.installments.map(it => correct_line(it))
+
+  // A statement ends on a deposit's day or right beside it, where a slip would show.
+  near = (rng.choice(payout.deposits) else never).date
+  through: Date? = if rng.chance(0.5) { shifted(near, rng.between(-1, 1)) } else { none }
+  var credits = payout.installments
+    .filter(it => it.paid_on <= (through else it.paid_on))
+    .map(it => Deposit { date: it.paid_on, amount: it.net() })
+
+  mistake = match rng.below(4) {
+    0 => none
+    1 => mislist(edit lines, edit rng)
+    2 => miscalculate(edit lines, edit rng)
+    else => mispay(edit credits, edit rng)
+  }
+
+  rng.shuffle(edit lines)
+  rng.shuffle(edit credits)
+  Books {
+    record: Record { installments: lines, deposits: credits, deposits_through: through },
+    mistake,
+  }
+}
+
+fn shifted(date: Date, by: Int) -> Date { date.plus_days(by) else panic("sales stay near 2028") }
+
+fn correct_line(it: Installment) -> Line {
+  Line {
+    number: it.number,
+    gross: it.gross,
+    fee_percent: it.fee_percent,
+    fee: it.fee,
+    due_on: it.due_on,
+    paid_on: it.paid_on,
+    days_early: it.days_early(),
+    discount_percent: it.discount_percent,
+    discount: it.discount,
+    net: it.net(),
+  }
+}
+
+// Drops an installment, repeats one, or adds one that the sale doesn't have.
+fn mislist(edit lines: List<Line>, edit rng: Rng) -> Mistake? {
+  count = lines.size
+  index = rng.below(count)
+  (number, rebuilt, recorded) = match rng.below(3) {
+    0 => (lines.remove(index).number, "listed once", "not listed")
+    1 => {
+      lines.push(lines[index])
+      (lines[index].number, "listed once", "listed 2 times")
+    }
+    else => {
+      lines.push(Line { ..lines[index], number: count + 1 })
+      (lines[count].number, "not listed", "listed once")
+    }
+  }
+
+  Mistake { subject: "the entry for installment {number}", rebuilt, recorded }
+}
+
+// Raises one figure of one installment by the least that it can.
+fn miscalculate(edit lines: List<Line>, edit rng: Rng) -> Mistake? {
+  edit line = lines[rng.below(lines.size)]
+  step = rng.choice(Step.all) else never
+  rebuilt = written(line, step)
+  centavo = Reais.units(1)
+  match step {
+    :gross => line.gross = (try line.gross) + centavo
+    :fee_percent => line.fee_percent = (try line.fee_percent) + Rate.units(1)
+    :fee => line.fee = (try line.fee) + centavo
+    :due_on => line.due_on = shifted(try line.due_on, 1)
+    :paid_on => line.paid_on = shifted(try line.paid_on, 1)
+    :days_early => line.days_early = (try line.days_early) + 1
+    :discount_percent => line.discount_percent = (try line.discount_percent) + Rate.units(1)
+    :discount => line.discount = (try line.discount) + centavo
+    :net => line.net = (try line.net) + centavo
+  }
+
+  // The rate plays no part in an installment that's paid on time.
+  if step == :discount_percent and line.days_early == 0 { return none }
+
+  Mistake {
+    subject: "the {step.title} of installment {line.number}",
+    rebuilt: try rebuilt,
+    recorded: try written(line, step),
+  }
+}
+
+fn written(line: Line, step: Step) -> Text? {
+  match step {
+    :gross => reais(try line.gross)
+    :fee_percent => percent(try line.fee_percent)
+    :fee => reais(try line.fee)
+    :due_on => day(try line.due_on)
+    :paid_on => day(try line.paid_on)
+    :days_early => days(try line.days_early)
+    :discount_percent => percent(try line.discount_percent)
+    :discount => reais(try line.discount)
+    :net => reais(try line.net)
+  }
+}
+
+// Pays anything from none of one credit to twice as much.
+fn mispay(edit credits: List<Deposit>, edit rng: Rng) -> Mistake? {
+  if credits.is_empty() { return none }
+
+  index = rng.below(credits.size)
+  date = credits[index].date
+  owed = total_on(credits, date)
+  credits[index].amount = Reais.units(rng.between(0, 2 * credits[index].amount.units))
+  paid = total_on(credits, date)
+  if paid == owed { return none }
+
+  Mistake { subject: "the deposit on {day(date)}", rebuilt: reais(owed), recorded: reais(paid) }
+}
+
+fn total_on(credits: [Deposit], date: Date) -> Reais {
+  credits.filter(credit => credit.date == date).sum(credit => credit.amount)
+}
