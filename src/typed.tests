@@ -1,8 +1,17 @@
 import ./samples { early }
+import ./wording
 
 test "an amount may have a decimal point or a decimal comma" {
   expect TypedAmount.read(each("1234.50", "1234,50", "1234,5", "1.234,50"))?.amount == 1234.50
   expect TypedAmount.read(each("1000000", "1.000.000,00"))?.amount == 1_000_000
+}
+
+test "any amount is read to the centavo, in each of its forms" (amount: SaleAmount) {
+  whole = amount.units / 100
+  centavos = (amount.units % 100).zero_pad(2)
+  expect TypedAmount.read("{whole}.{centavos}")?.amount == amount
+  expect TypedAmount.read("{whole},{centavos}")?.amount == amount
+  expect TypedAmount.read(wording.reais(amount).trim_prefix("R$ "))?.amount == amount
 }
 
 test "an amount that could be misread is refused" {
