@@ -23,6 +23,10 @@ test "a misspelled, negative or too precise figure is refused" {
   expect refusal(record_text.replace("10.08", "10.081")).contains("installments[1].discount")
 }
 
+test "a figure that's given twice is refused, so that neither goes unchecked" {
+  expect refusal(`{"installments": [{"number": 1, "fee": 1, "fee": 9.97}]}`).contains("fee")
+}
+
 test "a statement can't list a deposit after its own end" {
   deposits = `{"deposits": [{"date": "2027-01-20", "amount": 1}], "deposits_through": `
   expect refusal(deposits + `"2027-01-20"}`) == "accepted"

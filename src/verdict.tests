@@ -24,6 +24,13 @@ test "a difference is shown from both sides, with what it cost the merchant" {
   ]
 }
 
+test "a single centavo either way isn't called the right total" {
+  expect lines_for(record_text.replace("620.12", "620.11"))
+    .has("The bank's deposits come to R$ 943,48, which is R$ 0,01 short.")
+  expect lines_for(record_text.replace("620.12", "620.13"))
+    .has("The bank's deposits come to R$ 943,50, which is R$ 0,01 too much.")
+}
+
 test "each kind of figure is written in its own way" {
   expect lines_for(record_text.replace("2.99", "3.5")).has("Recorded: 3,5%")
   expect lines_for(record_text.replace("47", "1")).has("Recorded: 1 day")
