@@ -24,6 +24,10 @@ deposit, so the owner should confirm them.
    negative.
 6. I'm never told that the bank's figures agree when one of them differs, and the step that's named
    is the first that does.
+7. A date in the holiday file, outside a comment, is never dropped: it's kept, or the file is refused.
+8. My sale is never refused for a reason that isn't true.
+9. The figures in the report are my payout's, and its verdict, shortfall and exit code follow from
+   the comparison.
 
 ## Other rules
 

@@ -64,32 +64,72 @@ The modules in src/ other than main read no files and print nothing. From a modu
     }
 
 For figures in place of words, read `rebuilt.installments` and `rebuilt.deposits`, and call
-`comparison.first_difference`.
+`comparison.first_difference` and `comparison.shortfall`.
 
 ## What's proved
 
-For every payout that the library returns:
+The proofs take Stet's own library on trust, including its dates and how it splits text into lines.
+
+**The holiday calendar**
+
+- Every date that's written as 2027-02-09, anywhere outside a comment, is kept as a holiday, or else
+  the file is refused. Other ways to write a day, such as 09/02, aren't recognized.
+- Every holiday comes from the start of a line. A file is refused only if it has a bad line, and the
+  first of those is named.
+
+**A payout**
 
 - The installments add up to the sale to the centavo, with the remainder where the contract says.
 - Each card fee is the fee table's rate on its installment, rounded as the contract says.
+- Each installment is scheduled for the day that the contract's days or months give.
 - Only an installment that was asked for early, and is paid before its due date, bears a discount.
   It's the contract's rate for the days gained, on what's left after the card fee.
 - No deposit is dated on a weekend or a listed holiday. A date that has to move goes to the very
-  next business day, and no installment is paid after its due date.
-- A day's deposit is the net of the installments paid on that day. Deposits, fees and discounts add
-  up to the sale.
+  next business day, and no installment is paid before the sale or after its due date.
+- Each day with a payment has one deposit, which is the net of the installments paid on that day.
+  Deposits, fees and discounts add up to the sale, and none of them is negative.
+- Given enough memory, a sale gets its payout unless it has one of these problems. Then it's refused,
+  and the reason is true: no fee band, a payment after the year 9999, an early payment with no rate,
+  a discount of over 100%, or a request that's before the sale, overlaps another or names an
+  installment that the sale doesn't have.
 
-For every comparison: a record is only found to agree if it lists each installment once, every
-figure that it gives matches, and so does each day's total deposit, as far as it has those lists.
-The early-payment rate on an installment that isn't early is exempt. A difference that's named is at
-a step that really differs, and no earlier step does.
+**A comparison**
+
+- A record is only found to agree if it lists each installment once, every figure that it gives
+  matches, and so does each day's total deposit, as far as it has those lists. The early-payment
+  rate on an installment that isn't early is exempt.
+- A statement with `deposits_through` has to have the deposits up to and on that day, and no others.
+- A difference that's named is at a step that really differs, and no earlier step does. An
+  installment that's named as missing, repeated or extra really is. The rebuilt and the recorded
+  figure are each side's own.
+- The shortfall is the deposits that the record should have, less those that it has.
+- The verdict opens with "Every figure in the record agrees" if there's no difference, and otherwise
+  with "First difference".
+
+**The command**
+
+- A report ends with the verdict, if a record was given. The command exits with 1 only if a
+  difference was found, and never with 0 if one was. With either code, the whole report was printed.
+
+These proofs stop at the figures. Turning them into text is only tested, and so is reading any input
+but the calendar.
 
 ## What's only tested
 
-- The dates that a schedule gives, before they're moved to business days, and that valid sales are
-  accepted. Whole payouts are compared with a plain model on generated sales.
-- Reading the files and options, and which inputs are refused.
-- Which deposits a statement with `deposits_through` has to include.
-- The report's wording and the figures printed in it, the shortfall and the exit codes.
+- That the amounts, rates and dates in the report are the payout's and the comparison's. Generated
+  sales have every figure of their explanation checked, and generated records with a planted mistake
+  have their whole verdict checked.
+- That the command passes its options and files to the library unchanged, on generated sales.
+- Reading a contract, a record and the options, and which of those are refused.
+- By examples alone: the exit codes 2 and 3, the wording of refusals, holidays' names, the reasons
+  why a date moved, and the list of figures that a record left out.
 
-That no amount is negative is checked at run time, by the amounts' type.
+Beside the proofs, whole payouts are compared with a plain model, on generated sales that have
+several fee bands and requests for several installments.
+
+## What's checked at run time
+
+The types check each value as it's read or built: that no amount in a record is negative, that a
+percentage is from 0 to 100, and that fee bands don't overlap. The code that compares and explains
+isn't proved free of panics. If one of its checks failed, the command would stop with code 101 and
+print no report.
