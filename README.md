@@ -109,7 +109,8 @@ The proofs take Stet's own library on trust, including its dates and how it spli
 **The command**
 
 - A report ends with the verdict, if a record was given. The command exits with 1 only if a
-  difference was found, and never with 0 if one was. With either code, the whole report was printed.
+  difference was found, and never with 0 if one was. It gives either code for a report only after
+  printing all of it, and exits with 2 if the sale or a file is refused.
 
 These proofs stop at the figures. Turning them into text is only tested, and so is reading any input
 but the calendar.
@@ -121,8 +122,8 @@ but the calendar.
   have their whole verdict checked.
 - That the command passes its options and files to the library unchanged, on generated sales.
 - Reading a contract, a record and the options, and which of those are refused.
-- By examples alone: the exit codes 2 and 3, the wording of refusals, holidays' names, the reasons
-  why a date moved, and the list of figures that a record left out.
+- By examples alone: the exit codes for a mistyped option and for lost output, the wording of
+  refusals, holidays' names, the reasons why a date moved, and which figures a record left out.
 
 Beside the proofs, whole payouts are compared with a plain model, on generated sales that have
 several fee bands and requests for several installments.

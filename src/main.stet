@@ -88,6 +88,9 @@ fn main() -> u8 {
     every run(_) returned outcome { io.printed() == outcome.output }
   }
 
+  // A refused sale or file can't pass for a verdict.
+  claim if run failed _ { result == 2 }
+
   options = cli.read<Options>("payout-check") catch e { return cli.report(e) }
   outcome = run(options) catch e {
     return match e {
