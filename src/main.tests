@@ -48,6 +48,29 @@ test "a mistyped option is refused" with scenarios {
   })
 }
 
+test "a second calendar can't replace the first, and lose its holidays" with scenarios {
+  with_tool(() => {
+    write_file("city.txt", "2027-01-25 Aniversário de São Paulo\n")
+    expect run_command("{sale} --holidays city.txt")
+      == refused("--holidays was given twice (see --help)")
+  })
+}
+
+test "no option that takes one value may be given twice" with scenarios {
+  (option, value) = each(
+    ("--date", "2027-01-08"),
+    ("--amount", "5"),
+    ("--installments", "2"),
+    ("--contract", "contract.json"),
+    ("--record", "bank.json"),
+  )
+  with_tool(() => {
+    write_file("bank.json", samples.record_text)
+    expect run_command("{sale} --record bank.json {option} {value}")
+      == refused("{option} was given twice (see --help)")
+  })
+}
+
 test "a bad file is refused, by its option" with scenarios {
   with_tool(() => {
     expect run_command(sale.replace("holidays.txt", "x"))
