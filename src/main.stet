@@ -91,7 +91,8 @@ fn main() -> u8 {
   // A refused sale or file can't pass for a verdict.
   claim if run failed _ { result == 2 }
 
-  options = cli.read<Options>("payout-check") catch e { return cli.report(e) }
+  // Otherwise the last of two calendars or records would be used, and the first ignored.
+  options = cli.read<Options>("payout-check", reject_repeats: true) catch e { return cli.report(e) }
   outcome = run(options) catch e {
     return match e {
       BadFile(file) => report_error(2, file.message)
