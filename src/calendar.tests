@@ -44,6 +44,11 @@ test "a second date is refused whatever stands next to it" {
   expect parse("2027-02-08 {before}2027-02-09{after}") fails InvalidLine { line_number: 1 }
 }
 
+test "a second day is refused when it's written as Brazilians write it" {
+  line = each("2027-02-08 a 09/02/2027 Carnaval", "2027-02-08 e 9 de fevereiro, Carnaval")
+  expect parse(line) fails InvalidLine { line_number: 1 }
+}
+
 test "a comment can't swallow the lines of a file that ends them with CR alone" {
   expect parse("# Feriados\r2027-02-08 Carnaval\r") fails InvalidLine { line_number: 1 }
 }
