@@ -1,3 +1,4 @@
+import random
 import ./samples { date, holidays, holidays_text }
 
 test "a business day stays where it is" {
@@ -47,6 +48,55 @@ test "a second date is refused whatever stands next to it" {
 test "a second day is refused when it's written as Brazilians write it" {
   line = each("2027-02-08 a 09/02/2027 Carnaval", "2027-02-08 e 9 de fevereiro, Carnaval")
   expect parse(line) fails InvalidLine { line_number: 1 }
+}
+
+// The ways in which someone might write a day in digits, on the line of another holiday.
+fn spellings(day: Date, beside: Date) -> List<Text> {
+  var written = List<Text>()
+  for width in 1..=2 {
+    (d, m) = (day.day.zero_pad(width), day.month.zero_pad(width))
+    for mark in ["/", "-", ".", " ", "\u{2011}"] {
+      written.push([d, m].join(mark))
+      written.push([d, m, "{day.year}"].join(mark))
+      written.push([d, m, "{day.year % 100}"].join(mark))
+      written.push(["{day.year}", m, d].join(mark))
+    }
+
+    if day.day != beside.day {
+      written += [d, "{d}º", "{d}/fev", "{d} de fevereiro de {day.year}"]
+    }
+  }
+
+  written
+}
+
+test "a line with two days is refused, however the second is written in digits" (seed: u64) {
+  var rng = random.new(seed)
+  first = date("2027-01-01").plus_days(rng.between(0, 800)) else never
+
+  // The same day of another month or year is the likeliest to pass for the first.
+  later = if rng.chance(0.5) {
+    first.plus_days(rng.between(1, 40))
+  } else {
+    first.plus_months(rng.between(1, 12))
+  }
+
+  (before, after) =
+    rng.choice([("a ", " Carnaval"), ("Carnaval (e ", ")"), ("e", "."), ("", "")]) else never
+  for second in spellings(later else never, first) {
+    expect parse("{first} {before}{second}{after}") fails InvalidLine { line_number: 1 }
+  }
+}
+
+test "a name may have its own day, and numbers that can't be a day" {
+  line = each(
+    "2027-05-01 1º de Maio",
+    "2027-07-09 Revolução de 32",
+    "2027-01-25 25 de Janeiro, 473 anos de São Paulo",
+    "2027-09-07 07 de Setembro de 1822",
+    "2027-11-20 Consciência Negra, Lei 14.759/2023",
+  )
+  expect parse(line).holidays.entry_list().map(it => "{it.key} {it.value}") == [line]
 }
 
 test "a comment can't swallow the lines of a file that ends them with CR alone" {
