@@ -46,8 +46,9 @@ deposit, so the owner should confirm them.
 - `--amount` takes 1234.56, 1234,56 or 1.234,56. It refuses 1.000 and 1,000, which could be misread.
 - No holiday is built in. The report warns if a due date or a payment falls in a year for which the
   calendar lists none.
-- A calendar line with no date at its start, or with a second date anywhere in it, is refused. Only
-  a real day that's written as 2027-02-09 is a date, so "09/02" after one is part of its name.
+- A calendar line with no date at its start is refused, and so is one that may have a second day.
+  So a name's only number from 1 to 31 is its own day, once, as in "1º de Maio". "Lei 14.759" and
+  "1822" are larger numbers. A day in words, as in "e terça", is taken as part of the name.
 - A calendar's lines end with LF or CR LF. A comment with a CR inside it is refused.
 - A contract or a record with an unknown name is refused, and so is a figure that's negative or too
   precise: amounts have two decimal places, and percentages four. Only `days_early` may be negative.

@@ -39,7 +39,7 @@ examples/ has one of each. Dates are written as 2027-01-20, and numbers in JSON 
 | `early_percent_per_month` | Simple interest, by the day, on a 30-day month. Needed only for early payment. |
 
 **The holiday calendar** has a date on each line, with an optional name. A line that starts with #
-is a comment.
+is a comment. Each day needs its own line, so "2027-02-08 e 09/02 Carnaval" is refused.
 
 **The bank's record** has `installments`, `deposits` or both, and a list that's given has to be
 complete. For a statement that ends before the last deposit, give its last day as `deposits_through`.
@@ -74,9 +74,10 @@ The proofs take Stet's own library on trust, including its dates and how it spli
 **The holiday calendar**
 
 - Every date that's written as 2027-02-09, anywhere outside a comment, is kept as a holiday, or else
-  the file is refused. Other ways to write a day, such as 09/02, aren't recognized.
+  the file is refused. Refusing a second day in another form, such as 09/02, is only tested.
 - Every holiday comes from the start of a line. A file is refused only if it has a bad line, and the
-  first of those is named.
+  first of those is named. A date and a name with no digits make a good line. Which digits a name
+  may have is only tested.
 
 **A payout**
 

@@ -2,6 +2,7 @@
 import time { Date }
 
 const date_size = "2027-12-25".size
+const digits = ascii_set("0123456789")
 
 // Each holiday has a name, which may be empty.
 pub data Calendar { holidays: Map<Date, Text> = Map() }
@@ -10,7 +11,7 @@ pub data InvalidLine { line_number: Int }
 
 InvalidLine is Shown {
   fn text(self) -> LogLine {
-    "line {@line_number} should have one date, at its start, as in 2027-12-25 Natal"
+    "line {@line_number} should start with a date, as in 2027-12-25 Natal, and have no other number that could be a day"
   }
 }
 
@@ -71,7 +72,38 @@ fn only_date(line: [u8]) -> Date? {
     if date_at(line, at) is not none { return none }
   }
 
-  date_at(line, 0)
+  date = try date_at(line, 0)
+  if may_have_other_day(line[date_size..], date) { none } else { date }
+}
+
+// A second day can be written in many ways, as in "a 09/02" or "e 9 de fevereiro". So of the
+// numbers that could be one, a name may have only its own day, once, as in "1º de Maio".
+fn may_have_other_day(name: [u8], date: Date) -> Bool {
+  // The claims on `parse` call this too, so it mustn't be free to refuse every name.
+  claim if result { name.any(byte => byte.is_digit()) }
+
+  var own_days = 0
+  for at in 0..name.size {
+    day = day_at(name, at) else continue
+    if day != date.day { return true }
+    own_days += 1
+  }
+
+  own_days > 1
+}
+
+// Returns the number that starts here, if it could be a day of the month.
+fn day_at(name: [u8], at: Size) -> Int? {
+  require at < name.size
+
+  if at > 0 and name[at - 1].is_digit() { return none }
+
+  end = name.skip(at, digits)
+  is_thousands = name[end..].starts_with(".") and name.skip(end + 1, digits) == end + 4
+  if end - at > 2 or is_thousands { return none }  // As in "1822" or "Lei 14.759".
+
+  number = try name[at..end].parse_digits(10)
+  if 1 <= number <= 31 { number } else { none }
 }
 
 fn date_at(line: [u8], at: Size) -> Date? {
@@ -96,8 +128,9 @@ spec fn has_dates_of(calendar: Calendar, line: [u8]) -> Bool {
 }
 
 spec fn is_holiday_line(line: [u8]) -> Bool {
-  written_date(line, 0) is not none
+  written_date(line, 0) is some(date)
     and (line.size == 10 or line[10].is_space())
+    and not may_have_other_day(line[10..], date)
     and every at in 1..line.size { written_date(line, at) is none }
 }
 

@@ -58,7 +58,7 @@ test "the terms are the contract's own" {
 }
 
 test "a holiday may have no name, and its name can't control the terminal" {
-  unusual = calendar.parse("2027-03-08\n2027-04-07 A\u{1b}[2J")
+  unusual = calendar.parse("2027-03-08\n2027-04-07 A\u{1b}[J")
   text = explain(payout.rebuild(sale(), terms(), unusual))
   expect text.contains("moved from Mon 2027-03-08 (holiday).")
   expect text.contains("moved from Wed 2027-04-07 (A") and not text.contains("\u{1b}")

@@ -77,8 +77,10 @@ test "a bad file is refused, by its option" with scenarios {
       == refused(`--holidays: "x": no such file or folder`)
 
     write_file("holidays.txt", "2027-01-01\n25/12/2027\n")
-    expect run_command(sale)
-      == refused("--holidays: line 2 should have one date, at its start, as in 2027-12-25 Natal")
+    expect run_command(sale) == refused(
+      "--holidays: line 2 should start with a date, as in 2027-12-25 Natal, "
+        + "and have no other number that could be a day"
+    )
 
     write_file("contract.json", `{"fees": []}`)
     expect run_command(sale) == refused(`--contract: "remainder": is needed`)
