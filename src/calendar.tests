@@ -103,6 +103,11 @@ test "a comment can't swallow the lines of a file that ends them with CR alone" 
   expect parse("# Feriados\r2027-02-08 Carnaval\r") fails InvalidLine { line_number: 1 }
 }
 
+test "nor can it swallow lines that end as a mainframe's or a word processor's do" {
+  end = each("\u{85}", "\u{2028}", "\u{2029}", "\u{b}", "\u{c}")
+  expect parse("# Feriados{end}2027-02-08 Carnaval{end}") fails InvalidLine { line_number: 1 }
+}
+
 test "a holiday can be commented out, and a name can have numbers" {
   calendar = parse(" # 2027-02-08 Carnaval\r\n2027-07-09 9 de Julho, Lei 9.497/1997")
   expect calendar.holidays == Map.of_pairs([(date("2027-07-09"), "9 de Julho, Lei 9.497/1997")])
