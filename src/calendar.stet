@@ -117,8 +117,14 @@ spec fn written_date(line: [u8], at: Int) -> Date? {
   if 0 <= at <= line.size - 10 { time.parsed_date(line[at..at + 10]) } else { none }
 }
 
+// A comment ends at any of Unicode's mandatory line breaks.
 spec fn is_comment(line: [u8]) -> Bool {
-  line.trim().starts_with("#") and not line.trim().has('\r')
+  text = line.trim()
+  text.starts_with("#")
+    and (every byte in text { byte is not 0x0a..=0x0d })
+    and not text.contains("\u{85}")
+    and not text.contains("\u{2028}")
+    and not text.contains("\u{2029}")
 }
 
 spec fn has_dates_of(calendar: Calendar, line: [u8]) -> Bool {
