@@ -49,7 +49,7 @@ deposit, so the owner should confirm them.
 - A calendar line with no date at its start is refused, and so is one that may have a second day.
   So a name's only number from 1 to 31 is its own day, once, as in "1º de Maio". "Lei 14.759" and
   "1822" are larger numbers. A day in words, as in "e terça", is taken as part of the name.
-- A calendar's lines end with LF or CR LF. A comment with a CR inside it is refused.
+- A calendar's lines end with LF or CR LF. A comment with any other line break in it is refused.
 - A contract or a record with an unknown name is refused, and so is a figure that's negative or too
   precise: amounts have two decimal places, and percentages four. Only `days_early` may be negative.
 - A record covers one sale. Its credits on one day are added up, and its lists may be in any order.

@@ -56,9 +56,14 @@ pub fn parse(text: Str) -> Calendar {
   calendar
 }
 
-// An editor shows what follows a CR on a line of its own, so it can't pass for part of a comment.
+// An editor may show what follows a break on a line of its own, so it can't pass for a comment.
 fn is_skipped(line: Str) -> Bool {
-  line.is_empty() or (line.starts_with("#") and not line.has('\r'))
+  line.is_empty() or (line.starts_with("#") and not has_line_break(line))
+}
+
+fn has_line_break(line: [u8]) -> Bool {
+  line.any(byte => byte is '\n'..='\r')
+    or ["\u{85}", "\u{2028}", "\u{2029}"].any(mark => line.contains(mark))
 }
 
 // Returns the date that's a line's first word, unless the line has a second. That one, as in
