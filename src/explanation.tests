@@ -1,4 +1,4 @@
-import ./contract { Contract }
+import ./contract { Contract, FeeBand }
 import ./model
 import ./payout { Sale }
 import ./samples { date, early, holidays, sale, sale_with, terms }
@@ -70,6 +70,13 @@ test "a year that the calendar leaves out gets a warning" {
 
   // The due date sets the discount, so its year matters even if everything is paid before it.
   expect explained(Sale { ..long, early: [early(1, 12, "2027-06-02")] }).contains("in 2028,")
+}
+
+test "over a thousand days can't be read as about one" {
+  long_terms = Contract { ..terms(), fees: [FeeBand { from: 1, to: 36, percent: 3 }] }
+  long = Sale { ..sale_with([early(36, 36, "2027-01-20")]), amount: 3600, installments: 36 }
+  expect explain(payout.rebuild(long, long_terms, holidays()))
+    .contains("1,99% a month on R$ 97,00 for 1069 days")
 }
 
 // What a line has to say, in order. It may have other words, but no other figure.
