@@ -53,4 +53,5 @@ deposit, so the owner should confirm them.
 - A contract or a record with an unknown name is refused, and so is a figure that's negative or too
   precise: amounts have two decimal places, and percentages four. Only `days_early` may be negative.
 - A record covers one sale. Its credits on one day are added up, and its lists may be in any order.
-- The report is in English, with Brazilian separators in amounts and percentages.
+- The report is in English, with Brazilian separators in amounts and percentages. Counts of days
+  and installments have none.

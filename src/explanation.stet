@@ -27,7 +27,7 @@ pub fn explain(payout: Payout) -> Text {
 fn describe_terms(payout: Payout) -> Text {
   sale = payout.sale
   contract = payout.contract
-  count = sale.installments.with_noun("installment", "installments")
+  count = wording.installments(sale.installments)
   var text = "Sale of {reais(sale.amount)} on {day(sale.date)}, in {count}\n"
 
   leftover = Reais.units(sale.amount.units % sale.installments)

@@ -5,6 +5,7 @@ import ./contract { Contract }
 import ./deposits { Deposit }
 import ./money { Amount, Percent, Reais, Rounding }
 import ./split { Count }
+import ./wording
 
 pub type SaleAmount = Reais where it > 0, "must be above zero"
 
@@ -72,8 +73,7 @@ pub type Problem =
 pub Problem is Shown {
   fn text(self) -> Text {
     match self {
-      :no_fee_band(count) =>
-        "the fee table has no rate for a sale in {count.with_noun("installment", "installments")}"
+      :no_fee_band(count) => "the fee table has no rate for a sale in {wording.installments(count)}"
       :past_calendar => "a payment would fall after the year 9999"
       :no_such_installment(number) => "the sale has no installment {number} to pay early"
       :requested_before_sale(date) => "the early payment on {date} is before the sale"
