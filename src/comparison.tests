@@ -67,6 +67,11 @@ test "each installment has to be listed once, in any order" {
   expect listed([1, 2, 3, 4]) == :listing(4, 1)
 }
 
+test "of two installments that the sale doesn't have, the lower number is named" {
+  expect listed([1, 2, 3, 4, 5]) == :listing(4, 1)
+  expect listed([5, 4, 3, 2, 1]) == :listing(4, 1)
+}
+
 test "of two installments that differ at one step, the lower number is named" {
   lines: List<Line> = [Line { number: 3, fee: 1 }, Line { number: 2, fee: 1 }, Line { number: 1 }]
   expect step_of(compared(Record { installments: lines })) == (Step.fee, 2)
