@@ -239,11 +239,12 @@ spec fn lists_each_once(lines: [Line], count: Int) -> Bool {
     and every i in 0..count { lines.count(line => line.number == i + 1) == 1 }
 }
 
-// An installment that the sale doesn't have is named before one that's missing or repeated.
+// An installment that the sale doesn't have is named before one that's missing or repeated. Of
+// either kind the lowest is named, so the order of the lines plays no part.
 spec fn is_first_listing(number: Int, times: Int, lines: [Line], count: Int) -> Bool {
   times == lines.count(line => line.number == number)
     and if number > count {
-      times > 0
+      times > 0 and every line in lines { line.number <= count or line.number >= number }
     } else {
       times != 1
         and (every line in lines { line.number <= count })
