@@ -53,5 +53,7 @@ deposit, so the owner should confirm them.
 - A contract or a record with an unknown name is refused, and so is a figure that's negative or too
   precise: amounts have two decimal places, and percentages four. Only `days_early` may be negative.
 - A record covers one sale. Its credits on one day are added up, and its lists may be in any order.
+- Of several installments that differ at one step, the lowest is named. One that the sale doesn't
+  have is named before one that's missing or repeated.
 - The report is in English, with Brazilian separators in amounts and percentages. Counts of days
   and installments have none.

@@ -103,7 +103,7 @@ The proofs take Stet's own library on trust, including its dates and how it spli
 - A statement with `deposits_through` has to have the deposits up to and on that day, and no others.
 - A difference that's named is at a step that really differs, and no earlier step does. An
   installment that's named as missing, repeated or extra really is. The rebuilt and the recorded
-  figure are each side's own.
+  figure are each side's own. The order of the record's lists doesn't change what's named.
 - The shortfall is the deposits that the record should have, less those that it has.
 - The verdict opens with "Every figure in the record agrees" if there's no difference, and otherwise
   with "First difference".

@@ -151,14 +151,14 @@ fn wrong_listing(count: Size, lines: [Line]) -> (Count, Size)? {
   claim (result is none) == lists_each_once(lines, count)
   claim if result is some((number, times)) { is_first_listing(number, times, lines, count) }
 
+  if lines.map(line => line.number).filter(number => number > count).min() is some(extra) {
+    return (extra, lines.count(line => line.number == extra))
+  }
+
   var times = List<Size>.filled(count, 0)
   for at, line in lines {
     invariant every i in 0..count {
       times[i] == lines[..at].count(other => other.number == i + 1)
-    }
-
-    if line.number > count {
-      return (line.number, lines.count(other => other.number == line.number))
     }
 
     times[line.number - 1] += 1
