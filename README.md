@@ -50,14 +50,15 @@ there are, `gross`, `fee_percent`, `fee`, `due_on`, `paid_on`, `days_early`, `di
 
 ## The library
 
-The modules in src/ other than main read no files and print nothing. From a module beside them:
+The library reads no files and prints nothing. To add it to another Stet project, run
+`stet add PATH/src bank/payout` there, where PATH is this folder. Then:
 
-    import ./calendar
-    import ./contract
-    import ./explanation
-    import ./payout { Sale }
-    import ./record
-    import ./verdict
+    import bank/payout { Sale }
+    import bank/payout/calendar
+    import bank/payout/contract
+    import bank/payout/explanation
+    import bank/payout/record
+    import bank/payout/verdict
 
     pub fn report(sale: Sale, terms: Str, holidays: Str, bank: Str) -> Text {
       rebuilt = payout.rebuild(sale, contract.parse(terms), calendar.parse(holidays))

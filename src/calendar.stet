@@ -1,4 +1,6 @@
 // The days on which a bank makes deposits.
+pub module
+
 import time { Date }
 
 const date_size = "2027-12-25".size
@@ -17,7 +19,7 @@ InvalidLine is Shown {
 
 // Reads a holiday from each line, as in "2027-12-25 Natal". Blank lines are skipped, and so are
 // those that start with #. Of two holidays on one day, the first gives the name.
-pub fn parse(text: Str) -> Calendar {
+pub fn parse(text: Str) -> Calendar fails InvalidLine {
   spec lines = text.lines()
 
   // No holiday is lost: a date that's written anywhere outside a comment is kept.

@@ -1,4 +1,6 @@
 // Finds the first step at which the bank's record differs from a rebuilt payout.
+pub module
+
 import time { Date }
 import ./deposits { Deposit }
 import ./money { Amount, Percent, Reais }
@@ -23,7 +25,7 @@ pub type Figure = amount(Amount) | percent(Percent) | date(Date) | days(Int)
 
 // Returns none if the step plays no part. A bank may note its early-payment rate on every
 // installment, which does no harm on one that's paid on time.
-pub fn rebuilt_figure(installment: Installment, step: Step) -> Figure? {
+internal fn rebuilt_figure(installment: Installment, step: Step) -> Figure? {
   match step {
     :gross => :amount(installment.gross)
     :fee_percent => :percent(installment.fee_percent)
@@ -41,7 +43,7 @@ pub fn rebuilt_figure(installment: Installment, step: Step) -> Figure? {
   }
 }
 
-pub fn recorded_figure(line: Line, step: Step) -> Figure? {
+internal fn recorded_figure(line: Line, step: Step) -> Figure? {
   match step {
     :gross => :amount(try line.gross)
     :fee_percent => :percent(try line.fee_percent)

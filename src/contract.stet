@@ -1,4 +1,6 @@
 // The terms that a merchant has agreed to, including the fee table.
+pub module
+
 import json { Json }
 import time { Date }
 import ./money { Percent, Rounding }
@@ -76,7 +78,7 @@ pub data Contract {
 pub Contract is Json
 
 // An unknown name is refused, since a misspelled term would otherwise take its default.
-pub fn parse(text: Str) -> Contract { json.decode_strict<Contract>(text) }
+pub fn parse(text: Str) -> Contract fails json.Error { json.decode_strict<Contract>(text) }
 
 pub fn Contract.fee_percent(self, count: Count) -> Percent? {
   claim every band in @fees {

@@ -1,4 +1,6 @@
 // Money that reaches the merchant's account.
+pub module
+
 import time { Date }
 import ./money { Amount }
 
@@ -9,7 +11,7 @@ pub spec fn centavos_on(payments: [Deposit], date: Date) -> Int {
 }
 
 // Adds up the payments of each day. The result has one deposit for each day, in order.
-pub fn by_day(payments: [Deposit]) -> List<Deposit> {
+internal fn by_day(payments: [Deposit]) -> List<Deposit> {
   require payments.sum(payment => payment.amount.units) <= Int.max_value()
   claim result.sum(deposit => deposit.amount.units) == payments.sum(payment => payment.amount.units)
   claim every date: Date { centavos_on(result, date) == centavos_on(payments, date) }
@@ -42,9 +44,9 @@ pub fn by_day(payments: [Deposit]) -> List<Deposit> {
 }
 
 // Looks up what a list of payments comes to on any day.
-pub type DailyTotals { by_date: Map<Date, Amount> }
+internal type DailyTotals { by_date: Map<Date, Amount> }
 
-pub fn DailyTotals.new(payments: [Deposit]) -> DailyTotals {
+internal fn DailyTotals.new(payments: [Deposit]) -> DailyTotals {
   claim every date: Date { result.on(date).units == centavos_on(payments, date) }
 
   var totals = DailyTotals { by_date: Map() }
@@ -57,4 +59,4 @@ pub fn DailyTotals.new(payments: [Deposit]) -> DailyTotals {
   totals
 }
 
-pub fn DailyTotals.on(self, date: Date) -> Amount { @by_date.get(date) else 0 }
+internal fn DailyTotals.on(self, date: Date) -> Amount { @by_date.get(date) else 0 }

@@ -1,4 +1,6 @@
 // Explains a payout, deposit by deposit, in words that can be read out to the merchant.
+pub module
+
 import printf
 import time { Date }
 import ./calendar { Calendar }

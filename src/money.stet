@@ -1,4 +1,5 @@
 // Amounts in reais and percentages. Both are exact, and only `portion` rounds.
+pub module
 
 pub type Reais = Decimal(2)
 pub type Amount = Reais where it >= 0, "can't be negative"
@@ -6,7 +7,7 @@ pub type Rate = Decimal(4)
 pub type Percent = Rate where 0 <= it <= 100, "must be a percentage from 0 to 100"
 
 // 100%, counted in a Percent's units.
-pub const whole = 1_000_000
+internal const whole = 1_000_000
 
 // What a contract does with a fraction of a centavo.
 pub table Rounding | mode: Round | description: Str {
@@ -32,7 +33,12 @@ pub spec fn is_rounded(
 }
 
 // Returns the fraction `numerator / denominator` of an amount, which is rounded just once.
-pub fn portion(amount: Amount, numerator: Int, denominator: Int, rounding: Rounding) -> Amount {
+internal fn portion(
+  amount: Amount,
+  numerator: Int,
+  denominator: Int,
+  rounding: Rounding,
+) -> Amount {
   require 0 <= numerator <= denominator and denominator > 0
   claim is_rounded(result.units, amount.units * numerator, denominator, rounding)
   claim result <= amount

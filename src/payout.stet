@@ -1,4 +1,6 @@
 // Rebuilds what a merchant should be paid for one sale. This is the library's main entry point.
+pub module
+
 import time { Date }
 import ./calendar { Calendar }
 import ./contract { Contract }
@@ -85,7 +87,7 @@ pub Problem is Shown {
   }
 }
 
-pub fn rebuild(sale: Sale, contract: Contract, calendar: Calendar) -> Payout {
+pub fn rebuild(sale: Sale, contract: Contract, calendar: Calendar) -> Payout fails Problem {
   // This carries the claims of `installments_of` over to the payout.
   claim if succeeds {
     result.installments == installments_of(sale, contract, calendar)

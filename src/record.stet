@@ -1,4 +1,6 @@
 // The bank's recorded calculation. It may be wrong in any way, so this checks only its form.
+pub module
+
 import json { Json }
 import time { Date }
 import ./deposits { Deposit }
@@ -39,7 +41,7 @@ fn are_all_within(deposits: Deposits?, through: Date?) -> Bool {
 }
 
 // An unknown name is refused, since a misspelled figure would otherwise go unchecked.
-pub fn parse(text: Str) -> Record { json.decode_strict<Record>(text) }
+pub fn parse(text: Str) -> Record fails json.Error { json.decode_strict<Record>(text) }
 
 // Whether the record's list of deposits speaks for this day.
 pub fn Record.reaches(self, date: Date) -> Bool { date <= (@deposits_through else date) }

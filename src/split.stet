@@ -1,4 +1,6 @@
 // Divides a sale into installments.
+pub module
+
 import ./money { Amount, Reais }
 
 pub type Count = Int where it >= 1, "must be at least 1"
@@ -20,7 +22,7 @@ pub spec fn share(centavos: Int, count: Count, remainder: Remainder, index: Int)
   }
 }
 
-pub fn divide(amount: Amount, count: Count, remainder: Remainder) -> List<Amount> {
+internal fn divide(amount: Amount, count: Count, remainder: Remainder) -> List<Amount> {
   claim result.size == count
   claim result.sum(part => part.units) == amount.units
   claim every index, part in result { part.units == share(amount.units, count, remainder, index) }

@@ -1,4 +1,6 @@
 // Puts a comparison with the bank's record into words.
+pub module
+
 import ./comparison { Difference, Figure, Step }
 import ./payout { Payout }
 import ./record { Record }
