@@ -111,6 +111,8 @@ The proofs take Stet's own library on trust, including its dates and how it spli
 
 **The command**
 
+- A report opens with the explanation of a payout that's rebuilt from the options, and from a
+  contract and a calendar that were accepted. That's the payout that the record is compared with.
 - A report ends with the verdict, if a record was given. The command exits with 1 only if a
   difference was found, and never with 0 if one was. It gives either code for a report only after
   printing all of it, and exits with 2 if the sale or a file is refused.
@@ -123,8 +125,9 @@ but the calendar.
 - That the amounts, rates and dates in the report are the payout's and the comparison's. Generated
   sales have every figure of their explanation checked, and generated records with a planted mistake
   have their whole verdict checked.
-- That the command passes its options and files to the library unchanged, on generated sales.
+- That the command reads each file from its own option and passes it on unchanged, on generated sales.
 - Reading a contract, a record and the options, and which of those are refused.
+- That another project can add the library and run the example above.
 - By examples alone: the exit codes for a mistyped option and for lost output, the wording of
   refusals, holidays' names, the reasons why a date moved, and which figures a record left out.
 

@@ -39,6 +39,31 @@ fn load<T: Owned, E: Shown>(option: Str, path: Path, parse: fn(Str) -> T fails E
 data Outcome { output: Text, exit_code: u8 = 0 }
 
 fn run(options: Options) -> Outcome {
+  // The payout comes from the sale that was typed and from files that were accepted, so nothing
+  // can stand in for one that's refused.
+  claim before payout.rebuild(entered, terms, holidays) {
+    entered.date == options.date
+      and entered.amount == options.amount.amount
+      and entered.installments == options.installments
+      and entered.early == options.early.map(typed => typed.request)
+      and (any contract.parse(_) returned parsed { parsed == terms })
+      and any calendar.parse(_) returned parsed { identical(parsed, holidays) }
+  }
+
+  claim before verdict.of(compared, recorded) {
+    (any payout.rebuild(_, _, _) returned rebuilt { identical(rebuilt, compared) })
+      and any record.parse(_) returned parsed { parsed == recorded }
+  }
+
+  // The output opens with that payout's explanation.
+  claim if succeeds {
+    any payout.rebuild(_, _, _) returned rebuilt {
+      any explanation.explain(explained) returned text {
+        identical(explained, rebuilt) and result.output.starts_with(text)
+      }
+    }
+  }
+
   // A record that's given is always compared. Its verdict ends the output, and sets the exit code.
   claim if succeeds and options.record is not none {
     any verdict.of(_, _) returned found {
@@ -83,7 +108,11 @@ fn main() -> u8 {
     every verdict.of(_, _) returned found { found.difference is none }
   }
 
-  // With either of those codes, the whole report was printed.
+  // With either of those codes, a report was made if the options were valid, and was all printed.
+  claim if result <= 1 {
+    after cli.read(_, _, _, _, _) returned _ { run returned _ }
+  }
+
   claim if result <= 1 {
     every run(_) returned outcome { io.printed() == outcome.output }
   }
