@@ -2,8 +2,8 @@
 
 ## Open questions
 
-SPEC.md is silent on these. A wrong answer would make the check blame the bank for a correct
-deposit, so the owner should confirm them.
+SPEC.md is silent on these. A wrong answer could make the check blame the bank for a correct
+deposit, or pass a wrong record, so the owner should confirm them.
 
 1. **Is the early-payment discount simple or compound?** It's taken as simple: the monthly rate,
    times the calendar days gained, over 30. The days run to the due date after that has been moved
@@ -12,6 +12,19 @@ deposit, so the owner should confirm them.
    so the fees can add up to a few centavos more or less than the rate on the whole sale. A fee is
    a percentage, with no fixed part.
 3. **Which way does a date move off a weekend or a holiday?** Forward, to the next business day.
+4. **Should a bank's early-payment rate count on an installment that's paid on time?** It's ignored,
+   whatever it is, since it costs nothing over no days. So a record with 50% there is said to agree.
+   The alternative is to accept only 0 or the contract's rate.
+5. **Do dates come before fees, as steps?** Fees are compared first, so a record with both wrong is
+   said to differ at the fee. SPEC.md lists them once in each order.
+6. **Should a calendar have to say how far it goes?** One holiday in a year is taken to mean that
+   the year is complete, so a file that ends with 2028-01-01 gets no warning for Carnival 2028. The
+   alternative is a line that gives its last day.
+7. **Should a record's amount of 1.250 be refused?** It's read as R$ 1,25, as in any JSON, though
+   someone who typed it may have meant R$ 1.250,00. Refusing it would also refuse an export that
+   pads its amounts with zeros.
+8. **Should a record that gives no figure at all exit with 0?** One that lists only the installments'
+   numbers is said to agree, with a line on what wasn't checked. The alternative is to refuse it.
 
 ## Rules that must always hold
 
@@ -23,7 +36,7 @@ deposit, so the owner should confirm them.
 5. Every centavo of my sale is a card fee, a discount or part of a deposit, and no deposit is
    negative.
 6. I'm never told that the bank's figures agree when one of them differs, and the step that's named
-   is the first that does.
+   is the first that does. Question 4 has the one exception.
 7. A date in the holiday file, outside a comment, is never dropped: it's kept, or the file is refused.
 8. My sale is never refused for a reason that isn't true.
 9. The figures in the report are my payout's, and its verdict, shortfall and exit code follow from
@@ -51,7 +64,8 @@ deposit, so the owner should confirm them.
   "1822" are larger numbers. A day in words, as in "e terça", is taken as part of the name.
 - A calendar's lines end with LF or CR LF. A comment with any other line break in it is refused.
 - A contract or a record with an unknown name is refused, and so is a figure that's negative or too
-  precise: amounts have two decimal places, and percentages four. Only `days_early` may be negative.
+  precise: amounts have two decimal places, and percentages four, apart from trailing zeros. Only
+  `days_early` may be negative.
 - A record covers one sale. Its credits on one day are added up, and its lists may be in any order.
 - Of several installments that differ at one step, the lowest is named. One that the sale doesn't
   have is named before one that's missing or repeated.

@@ -22,7 +22,7 @@ discount before the card fee, so the report ends:
 `--early` gives the installments that the merchant asked for early, and the date. It can be left out,
 and is the only option that can be repeated. Without `--record`, the deposits are only explained.
 The exit code is 1 if the record differs, 2 if an input is refused, 3 if the output couldn't be
-written, and otherwise 0.
+written, and otherwise 0. If a pipe is closed early, it ends with 141, as other tools do.
 
 ## The files
 
@@ -125,7 +125,7 @@ but the calendar.
 - That the amounts, rates and dates in the report are the payout's and the comparison's. Generated
   sales have every figure of their explanation checked, and generated records with a planted mistake
   have their whole verdict checked.
-- That the command reads each file from its own option and passes it on unchanged, on generated sales.
+- That the command passes on the file that each option names, unchanged, on generated sales.
 - Reading a contract, a record and the options, and which of those are refused.
 - That another project can add the library and run the example above.
 - By examples alone: the exit codes for a mistyped option and for lost output, the wording of
