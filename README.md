@@ -19,8 +19,8 @@ discount before the card fee, so the report ends:
         Recorded: R$ 10,39
       The bank's deposits come to R$ 942,67, which is R$ 0,82 short.
 
-`--early` gives the installments that the merchant asked for early, and the date. It can be left out,
-and is the only option that can be repeated. Without `--record`, the deposits are only explained.
+`--early` gives the installments that the merchant asked for early, and the date. It can be left
+out, and no other option can be repeated. Without `--record`, the deposits are only explained.
 The exit code is 1 if the record differs, 2 if an input is refused, 3 if the output couldn't be
 written, and otherwise 0. If a pipe is closed early, it ends with 141, as other tools do.
 

@@ -70,7 +70,7 @@ fn spellings(day: Date, beside: Date) -> List<Text> {
   written
 }
 
-test "a line with two days is refused, however the second is written in digits" (seed: u64) {
+test "a line with two days is refused, in each usual way to write the second" (seed: u64) {
   var rng = random.new(seed)
   first = date("2027-01-01").plus_days(rng.between(0, 800)) else never
 
