@@ -2,29 +2,7 @@
 
 ## Open questions
 
-SPEC.md is silent on these. A wrong answer could make the check blame the bank for a correct
-deposit, or pass a wrong record, so the owner should confirm them.
-
-1. **Is the early-payment discount simple or compound?** It's taken as simple: the monthly rate,
-   times the calendar days gained, over 30. The days run to the due date after that has been moved
-   to a business day. A contract that compounds will differ at the discount step.
-2. **Is the card fee worked out on each installment, or on the whole sale?** On each installment,
-   so the fees can add up to a few centavos more or less than the rate on the whole sale. A fee is
-   a percentage, with no fixed part.
-3. **Which way does a date move off a weekend or a holiday?** Forward, to the next business day.
-4. **Should a bank's early-payment rate count on an installment that's paid on time?** It's ignored,
-   whatever it is, since it costs nothing over no days. So a record with 50% there is said to agree.
-   The alternative is to accept only 0 or the contract's rate.
-5. **Do dates come before fees, as steps?** Fees are compared first, so a record with both wrong is
-   said to differ at the fee. SPEC.md lists them once in each order.
-6. **Should a calendar have to say how far it goes?** One holiday in a year is taken to mean that
-   the year is complete, so a file that ends with 2028-01-01 gets no warning for Carnival 2028. The
-   alternative is a line that gives its last day.
-7. **Should a record's amount of 1.250 be refused?** It's read as R$ 1,25, as in any JSON, though
-   someone who typed it may have meant R$ 1.250,00. Refusing it would also refuse an export that
-   pads its amounts with zeros.
-8. **Should a record that gives no figure at all exit with 0?** One that lists only the installments'
-   numbers is said to agree, with a line on what wasn't checked. The alternative is to refuse it.
+None.
 
 ## Rules that must always hold
 
@@ -36,15 +14,26 @@ deposit, or pass a wrong record, so the owner should confirm them.
 5. Every centavo of my sale is a card fee, a discount or part of a deposit, and no deposit is
    negative.
 6. I'm never told that the bank's figures agree when one of them differs, and the step that's named
-   is the first that does. Question 4 has the one exception.
+   is the first that does. The one exception is the early-payment rate that's ignored, below.
 7. A date in the holiday file, outside a comment, is never dropped: it's kept, or the file is
    refused. The rule on calendar lines below says what isn't taken for a date.
 8. My sale is never refused for a reason that isn't true.
 9. The figures in the report are my payout's, and its verdict, shortfall and exit code follow from
    the comparison.
+10. I'm warned whenever one of my due dates or payments is later than my calendar reaches.
+11. I'm never told that a record agrees when it gave nothing to compare.
+12. An amount that could be meant as thousands of reais is never read as a few reais.
 
 ## Other rules
 
+- The discount is simple interest on a 30-day month: the monthly rate, times the calendar days
+  gained, over 30. The days run to the due date after that has been moved to a business day.
+- The card fee is rounded on each installment, so the fees can add up to a few centavos more or less
+  than the rate on the whole sale. A fee is a percentage, with no fixed part.
+- A date on a weekend or a holiday moves forward, to the next business day.
+- A record's early-payment rate on an installment that's paid on time is ignored, whatever it is,
+  since it moves no money.
+- Fees are compared before dates, so a record with both wrong is said to differ at the fee.
 - A requested early date moves to a business day first. If that's on or after the due date, the
   installment is paid on its due date with no discount, and the report says why.
 - Every request is taken to have been granted. If the bank turned one down, its record differs at
