@@ -1,4 +1,4 @@
-import ./contract { Contract, FeeBand }
+import ./contract { Contract, FeeBand, Intervals }
 import ./model
 import ./payout { Sale }
 import ./samples { date, early, holidays, sale, sale_with, terms }
@@ -70,6 +70,47 @@ test "a year that the calendar leaves out gets a warning" {
 
   // The due date sets the discount, so its year matters even if everything is paid before it.
   expect explained(Sale { ..long, early: [early(1, 12, "2027-06-02")] }).contains("in 2028,")
+}
+
+// Its latest holiday isn't on its last line.
+const to_new_year = """
+  2028-01-01 Confraternização Universal
+  2027-02-08 Carnaval
+  2027-02-09 Carnaval
+  2027-12-25 Natal
+  """
+
+const after_new_year =
+  "Warning: the calendar lists no holidays after 2028-01-01, so dates and discounts may be wrong.\n"
+
+const none_in_2029 =
+  "Warning: the calendar lists no holidays in 2029, so dates and discounts may be wrong.\n"
+
+// What follows the totals, for a sale on 2027-12-30 and a calendar that stops on New Year's Day.
+fn after_totals(count: Int, first: Int, then: Int, requests: [payout.EarlyRequest] = []) -> Text {
+  late = Sale { ..sale_with(requests), date: date("2027-12-30"), installments: count }
+  spaced = Contract { ..terms(), schedule: :days(Intervals { first, then }) }
+  text = explain(payout.rebuild(late, spaced, calendar.parse(to_new_year)))
+  text.cut_text("deposited\n").1 else panic("an explanation has totals")
+}
+
+test "a calendar that stops on New Year's Day gets a warning for Carnival" {
+  expect after_totals(2, first: 30, then: 30) == "\n{after_new_year}"
+}
+
+test "a calendar reaches to the end of its latest holiday's month" {
+  expect after_totals(1, first: each(30, 32), then: 30) == ""  // Both are due on 2028-01-31.
+  expect after_totals(1, first: 33, then: 30) == "\n{after_new_year}"
+}
+
+test "the warning for a year with no holidays comes first" {
+  expect after_totals(2, first: 33, then: 365) == "\n{none_in_2029}{after_new_year}"
+  expect after_totals(2, first: 32, then: 400) == "\n{none_in_2029}"
+}
+
+test "a due date alone, or a payment alone, can be past the calendar's last month" {
+  expect after_totals(1, 60, 30, [early(1, 1, "2028-01-03")]) == "\n{after_new_year}"
+  expect after_totals(1, 400, 30, [early(1, 1, "2028-02-28")]) == "\n{none_in_2029}{after_new_year}"
 }
 
 test "over a thousand days can't be read as about one" {
