@@ -195,3 +195,8 @@ pub fn Calendar.business_day_from(self, date: Date) -> Date? {
 
 // Every year has bank holidays, so a year with none listed was probably left out by mistake.
 pub fn Calendar.covers(self, year: Int) -> Bool { @holidays.any((date, _) => date.year == year) }
+
+// A calendar reaches to the end of the month of its latest holiday.
+pub spec fn Calendar.reaches(self, date: Date) -> Bool {
+  any holiday, _ in @holidays { holiday.year * 12 + holiday.month >= date.year * 12 + date.month }
+}

@@ -9,6 +9,12 @@ import ./payout { Installment, Payout }
 import ./wording { day, days, percent, reais }
 
 pub fn explain(payout: Payout) -> Text {
+  // It ends with a warning whenever a due date or a payment is later than the calendar reaches.
+  claim every installment in payout.installments {
+    (payout.calendar.reaches(installment.due_on) and payout.calendar.reaches(installment.paid_on))
+      or result.ends_with(", so dates and discounts may be wrong.\n")
+  }
+
   var sections: List<Text> = [describe_terms(payout)]
   by_date = payout.installments.group_by(installment => installment.paid_on)
   for deposit in payout.deposits {

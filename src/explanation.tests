@@ -208,6 +208,16 @@ fn expected_lines(payout: Payout) -> List<Phrases> {
     lines.push(["Warning", unlisted.map(year => "{year}").join(", ")])
   }
 
+  if payout.calendar.holidays.keys().sorted().last() is some(latest) {
+    reach = latest.with_day(time.days_in_month(latest.year, latest.month))
+    year_end = date("{latest.year}-12-31")
+    if payout.installments.any(
+      it => reach < it.paid_on <= year_end or reach < it.due_on <= year_end
+    ) {
+      lines.push(["Warning", "after {latest}"])
+    }
+  }
+
   lines
 }
 
