@@ -47,8 +47,7 @@ None.
 - The number of installments has no limit, but a payment after the year 9999 is refused.
 - A sale has to be above zero. With fewer centavos than installments, some installments are R$ 0,00.
 - `--amount` takes 1234.56, 1234,56 or 1.234,56. It refuses 1.000 and 1,000, which could be misread.
-- No holiday is built in. The report warns if a due date or a payment falls in a year for which the
-  calendar lists none.
+- If both warnings about the calendar apply, the one for years with no holiday comes first.
 - A calendar line with no date at its start is refused, and so is one that may have a second day.
   So a name's only number from 1 to 31 is its own day, once, as in "1º de Maio". "Lei 14.759" and
   "1822" are larger numbers. A second day with no such number, as in "e terça" or "e 20270209",

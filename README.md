@@ -41,6 +41,11 @@ examples/ has one of each. Dates are written as 2027-01-20, and numbers in JSON 
 **The holiday calendar** has a date on each line, with an optional name. A line that starts with #
 is a comment. Each day needs its own line, so "2027-02-08 e 09/02 Carnaval" is refused.
 
+No holiday is built in. A calendar is taken to reach to the end of the month of its latest holiday.
+The report warns if a due date or a payment is later than that, or in a year for which the calendar
+lists no holiday. Otherwise, a holiday that's missing before that point goes unnoticed. A warning
+changes neither a figure nor the exit code.
+
 **The bank's record** has `installments`, `deposits` or both, and a list that's given has to be
 complete. For a statement that ends before the last deposit, give its last day as `deposits_through`.
 An installment needs only its `number`, and the report lists the figures that were left out. The
@@ -79,6 +84,8 @@ The proofs take Stet's own library on trust, including its dates and how it spli
 - Every holiday comes from the start of a line. A file is refused only if it has a bad line, and the
   first of those is named. A date and a name with no digits make a good line. Which digits a name
   may have is only tested.
+- An explanation ends with a warning whenever a due date or a payment is later than the calendar
+  reaches. Which warning it is, and that there's no needless one, is only tested.
 
 **A payout**
 

@@ -196,7 +196,11 @@ pub fn Calendar.business_day_from(self, date: Date) -> Date? {
 // Every year has bank holidays, so a year with none listed was probably left out by mistake.
 pub fn Calendar.covers(self, year: Int) -> Bool { @holidays.any((date, _) => date.year == year) }
 
+pub fn Calendar.latest_holiday(self) -> Date? { @holidays.keys().max() }
+
 // A calendar reaches to the end of the month of its latest holiday.
 pub spec fn Calendar.reaches(self, date: Date) -> Bool {
-  any holiday, _ in @holidays { holiday.year * 12 + holiday.month >= date.year * 12 + date.month }
+  any holiday, _ in @holidays {
+    holiday.year * 12 + holiday.month >= date.year * 12 + date.month
+  }
 }

@@ -12,7 +12,7 @@ pub fn explain(payout: Payout) -> Text {
   // It ends with a warning whenever a due date or a payment is later than the calendar reaches.
   claim every installment in payout.installments {
     (payout.calendar.reaches(installment.due_on) and payout.calendar.reaches(installment.paid_on))
-      or result.ends_with(", so dates and discounts may be wrong.\n")
+      or ends_with_warning(result)
   }
 
   var sections: List<Text> = [describe_terms(payout)]
@@ -27,7 +27,10 @@ pub fn explain(payout: Payout) -> Text {
   }
 
   sections.push(describe_totals(payout))
-  if calendar_warning(payout) is some(warning) { sections.push(warning) }
+
+  // A calendar that stops short would make a correct deposit look like the bank's mistake.
+  warnings = missing_years_warning(payout) + short_year_warning(payout)
+  if not warnings.is_empty() { sections.push(warnings) }
   sections.join("\n")
 }
 
@@ -115,16 +118,47 @@ fn row(payout: Payout, sign: Str, amount: Amount, label: Str) -> Text {
   "    {sign} {reais(amount).pad_start(reais(payout.sale.amount).size)}  {label}\n"
 }
 
-// A calendar that stops short would make a correct deposit look like the bank's mistake.
-fn calendar_warning(payout: Payout) -> Text? {
+fn missing_years_warning(payout: Payout) -> Text {
+  claim result.is_empty() or ends_with_warning(result)
+  claim if result.is_empty() {
+    every installment in payout.installments {
+      payout.calendar.covers(installment.paid_on.year)
+        and payout.calendar.covers(installment.due_on.year)
+    }
+  }
+
   var years = Set<Int>()
-  for installment in payout.installments {
+  for at, installment in payout.installments {
+    invariant every done in payout.installments[..at] {
+      years.has(done.paid_on.year) and years.has(done.due_on.year)
+    }
+
     years.extend([installment.paid_on.year, installment.due_on.year])
   }
 
   missing = years.keys().filter(year => not payout.calendar.covers(year)).sorted()
-  if missing.is_empty() { return none }
+  if missing.is_empty() { return "" }
 
   listed = missing.map(year => "{year}").join(", ")
-  "Warning: the calendar lists no holidays in {listed}, so dates and discounts may be wrong.\n"
+  calendar_warning("in {listed}")
+}
+
+// The years after the latest holiday's have no holidays, so `missing_years_warning` names those.
+fn short_year_warning(payout: Payout) -> Text {
+  latest = payout.calendar.latest_holiday() else return ""
+  is_short = payout.installments.any(installment => {
+    [installment.paid_on, installment.due_on].any(
+      date => date.year == latest.year and date.month > latest.month
+    )
+  })
+
+  if is_short { calendar_warning("after {latest}") } else { "" }
+}
+
+fn calendar_warning(period: Str) -> Text {
+  "Warning: the calendar lists no holidays {period}, so dates and discounts may be wrong.\n"
+}
+
+spec fn ends_with_warning(text: [u8]) -> Bool {
+  text.ends_with(", so dates and discounts may be wrong.\n")
 }
