@@ -105,6 +105,34 @@ test "the exit code says whether the bank's record agrees" with scenarios {
   })
 }
 
+const flat_contract = `{"fees": [{"from": 1, "to": 12, "percent": 2.99}], "remainder": "first"}`
+
+// Checks the bank's record of a sale on 2027-01-07, with a card fee of 2,99%.
+fn check_record(options: Str, recorded: Str) -> CommandResult {
+  write_file("contract.json", flat_contract)
+  write_file("bank.json", recorded)
+  run_command("--date 2027-01-07 {options} {files} --record bank.json")
+}
+
+test "a deposit of 1.250 is refused, and one of 1250 agrees" with scenarios {
+  options = "--amount 1.288,53 --installments 1"
+  with_tool(() => {
+    expect check_record(options, `{"deposits": [{"date": "2027-02-10", "amount": 1.250}]}`)
+      == refused(
+        `--record: "deposits[0].amount": has three digits after its point, so it could mean thousands. `
+          + "Write it with no thousands separator and two decimal places, as in 1250.00 or 1.25"
+      )
+
+    agreed = check_record(
+      options,
+      `{"installments": [{"number": 1, "fee_percent": 2.990, "fee": 38.5300}], `
+        + `"deposits": [{"date": "2027-02-10", "amount": 1250}]}`,
+    )
+    expect agreed.exit_code == 0
+    expect agreed.stdout.contains("come to R$ 1.250,00, which is the right total.")
+  })
+}
+
 // The options that staff would type for a sale.
 fn typed_options(entered: Sale) -> Text {
   amount = wording.reais(entered.amount).trim_prefix("R$ ")
