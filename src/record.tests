@@ -1,3 +1,5 @@
+import ./bank
+import ./model
 import ./samples { deposit, record_text }
 
 fn refusal(text: Str) -> Text {
@@ -21,6 +23,62 @@ test "a misspelled, negative or too precise figure is refused" {
   expect refusal(record_text.replace("10.08", "-10.08"))
     == `"installments[1].discount": can't be negative`
   expect refusal(record_text.replace("10.08", "10.081")).contains("installments[1].discount")
+}
+
+// Cuts a record's JSON around each amount. They're found by their two decimal places, and not by
+// their names, so that one that's added later is tried too.
+fn around_amounts(text: Str) -> List<(Text, Text)> {
+  var cuts = List<(Text, Text)>()
+  for at, byte in text.bytes {
+    if byte == '.' and not text[at + 3].is_digit() {
+      cuts.push((text[..at].cut_last(':').0 + ":", text[at + 3..]))
+    }
+  }
+
+  cuts
+}
+
+type Group = Int where 0 <= it <= 999
+
+test "no amount in a record may look like thousands" (seed: u64, thousands: Group, units: Group) {
+  recorded = bank.keep_books(model.rebuilt(model.busy_case(seed)), seed).record
+  written = "{thousands}.{units.zero_pad(3)}"
+  for (before, after) in around_amounts(json.encode(recorded)) {
+    name = before.trim_suffix(`":`).cut_last('"').1 else never
+    for quote in ["", `"`] {
+      expect refusal("{before}{quote}{written}{quote}{after}")
+        .contains("].{name}\": has three digits")
+    }
+  }
+}
+
+fn second_deposit(amount: Str) -> Text {
+  `{"deposits": [{"date": "2027-01-20", "amount": 1}, {"date": "2027-02-10", "amount": AMOUNT}]}`.replace(
+    "AMOUNT",
+    amount,
+  )
+}
+
+test "three digits after the point are refused however they're written" {
+  amount = each("0.000", "-0.000", "1.251", "1250.000", "1.250e0", `"1\u002e25\u0030"`)
+  expect refusal(second_deposit(amount)).starts_with(`"deposits[1].amount": has three digits`)
+}
+
+test "an amount may have fewer or more digits after its point" {
+  quote = each("", `"`)
+  (written, centavos) =
+    each(("1250", 125_000), ("1250.00", 125_000), ("1.2", 120), ("1.25", 125), ("1.2500", 125))
+  listed = parse(second_deposit("{quote}{written}{quote}")).deposits else never
+  expect listed[1].amount.units == centavos
+}
+
+test "an exponent doesn't count as digits after the point" {
+  expect parse(second_deposit("1.2e3")) == parse(second_deposit("1200"))
+}
+
+test "a percentage may have three digits after its point" {
+  expect parse(record_text.replace("2.99", "2.990").replace("1.99", `"1.990"`))
+    == parse(record_text)
 }
 
 test "a figure that's given twice is refused, so that neither goes unchecked" {

@@ -19,6 +19,14 @@ test "an amount that could be misread is refused" {
     is none
 }
 
+type Group = Int where 0 <= it <= 999
+
+test "no amount that looks like thousands is read as a few reais" (thousands: Group, units: Group) {
+  for mark in [".", ","] {
+    expect TypedAmount.read("{thousands}{mark}{units.zero_pad(3)}") is none
+  }
+}
+
 test "an amount has to be a number above zero that fits" {
   expect TypedAmount.read(each("", ",5", "5,", "0", "0,00", "-5", "92233720368547758.08")) is none
 }
