@@ -57,6 +57,8 @@ None.
 - A contract or a record with an unknown name is refused, and so is a figure that's negative or too
   precise: amounts have two decimal places, and percentages four, apart from trailing zeros. Only
   `days_early` may be negative.
+- A record's amount with exactly three digits after its point is refused even if it's quoted, is
+  0.000 or has an exponent, as in 1.250e0. 1.2500 is valid, and so is a percentage of 2.990.
 - A record covers one sale. Its credits on one day are added up, and its lists may be in any order.
 - Of several installments that differ at one step, the lowest is named. One that the sale doesn't
   have is named before one that's missing or repeated.

@@ -53,6 +53,9 @@ steps are compared in this order, each on every installment before the next: whi
 there are, `gross`, `fee_percent`, `fee`, `due_on`, `paid_on`, `days_early`, `discount_percent`,
 `discount`, `net`, and then each day's total deposit.
 
+An amount with exactly three digits after its point is refused, since 1.250 could mean R$ 1.250,00
+or R$ 1,25. Write 1250, 1250.00 or 1.25.
+
 ## The library
 
 The library reads no files and prints nothing. To add it to another Stet project, run

@@ -7,6 +7,8 @@ import ./deposits { Deposit }
 import ./money { Amount, Percent }
 import ./split { Count }
 
+const digits = ascii_set("0123456789")
+
 // The bank's figures for one installment. Those that it didn't record are left out.
 pub data Line {
   number: Count,
@@ -41,7 +43,32 @@ fn are_all_within(deposits: Deposits?, through: Date?) -> Bool {
 }
 
 // An unknown name is refused, since a misspelled figure would otherwise go unchecked.
-pub fn parse(text: Str) -> Record fails json.Error { json.decode_strict<Record>(text) }
+pub fn parse(text: Str) -> Record fails json.Error {
+  // A repeated name is left to `decode_strict`, which says where it is.
+  document = json.parse_with(text, json.Options { allow_duplicates: true })
+  refuse_thousands(document.at("installments"), ["gross", "fee", "discount", "net"])
+  refuse_thousands(document.at("deposits"), ["amount"])
+  json.decode_strict<Record>(text)
+}
+
+// 1.250 is over a thousand reais to a Brazilian. Once it's decoded, it can't be told from 1.25.
+fn refuse_thousands(list: json.Node, amount_names: [Str]) {
+  :list(items) = list.value() else return
+  for item in items {
+    for name in amount_names {
+      amount = item.at(name)
+      if amount.value() is :number(written) | :text(written) and has_three_places(written) {
+        fail amount.error(
+          "has three digits after its point, so it could mean thousands. Write it with no thousands separator and two decimal places, as in 1250.00 or 1.25"
+        )
+      }
+    }
+  }
+}
+
+fn has_three_places(number: Str) -> Bool {
+  number.cut('.') is (_, some(fraction)) and fraction.skip(0, digits) == 3
+}
 
 // Whether the record's list of deposits speaks for this day.
 pub fn Record.reaches(self, date: Date) -> Bool { date <= (@deposits_through else date) }
