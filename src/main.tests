@@ -133,6 +133,46 @@ test "a deposit of 1.250 is refused, and one of 1250 agrees" with scenarios {
   })
 }
 
+test "a record with only its installments' numbers is refused" with scenarios {
+  thin = each(
+    `{"installments": [{"number": 1}, {"number": 2}]}`,
+    `{"installments": [{"number": 1, "fee": null}, {"number": 2}], "deposits": null}`,
+    `{"installments": [{"number": 1}, {"number": 2}], "deposits_through": "2027-01-31"}`,
+    `{"installments": [{"number": 3}]}`,
+    `{"installments": []}`,
+    `{}`,
+  )
+  with_tool(() => {
+    expect check_record("--amount 1.000,00 --installments 2", thin) == refused(
+      `--record: has no figure to compare. It needs "installments" or "deposits", `
+        + "and the installments' numbers aren't enough"
+    )
+  })
+}
+
+test "a record with only a rate that's ignored isn't said to agree" with scenarios {
+  options = "--amount 1.000,00 --installments 1"
+  with_tool(() => {
+    expect check_record(options, `{"installments": [{"number": 1, "discount_percent": 50}]}`)
+      == refused(
+        "--record: has no figure to compare, "
+          + "since an early-payment rate is ignored on an installment that's paid on time"
+      )
+  })
+}
+
+test "an empty list of deposits says that nothing was paid" with scenarios {
+  options = "--amount 1.000,00 --installments 1"
+  unpaid = `{"installments": [{"number": 1}], "deposits": []`
+  with_tool(() => {
+    so_far = check_record(options, unpaid + `, "deposits_through": "2027-01-31"}`)
+    expect so_far.exit_code == 0 and so_far.stdout.contains("R$ 0,00, which is the right total.")
+
+    ever = check_record(options, unpaid + "}")
+    expect ever.exit_code == 1 and ever.stdout.contains("R$ 0,00, which is R$ 970,10 short.")
+  })
+}
+
 // The options that staff would type for a sale.
 fn typed_options(entered: Sale) -> Text {
   amount = wording.reais(entered.amount).trim_prefix("R$ ")
