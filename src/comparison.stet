@@ -236,6 +236,21 @@ spec fn total_owed(payout: Payout, record: Record) -> Int {
   })
 }
 
+// Whether the record gives a figure that could have differed. An installment's number isn't one,
+// and nor is the early-payment rate of an installment that's paid on time.
+pub spec fn gives_figure(payout: Payout, record: Record) -> Bool {
+  if record.deposits is not none { return true }
+
+  record.installments is some(lines) and any line in lines {
+    payout.installments.get(line.number - 1) is some(ours) and line_gives_figure(ours, line)
+  }
+}
+
+spec fn line_gives_figure(ours: Installment, line: Line) -> Bool {
+  ignored_rate = if ours.days_early() <= 0 { line.discount_percent } else { none }
+  line != Line { number: line.number, discount_percent: ignored_rate }
+}
+
 spec fn lists_each_once(lines: [Line], count: Int) -> Bool {
   (every line in lines { line.number <= count })
     and every i in 0..count { lines.count(line => line.number == i + 1) == 1 }

@@ -18,6 +18,9 @@ pub fn of(payout: Payout, record: Record) -> Verdict {
   claim result.text.starts_with("Comparison with the bank's record\n  First difference: ")
     == (result.difference is not none)
 
+  // They're never told so of a record that gave nothing to compare.
+  claim if result.difference is none { comparison.gives_figure(payout, record) }
+
   difference = comparison.first_difference(payout, record)
   var text = "Comparison with the bank's record\n"
   text += if difference is some(first) {
