@@ -2,7 +2,10 @@
 
 ## Open questions
 
-None.
+1. **Should a record be refused if its only figures are early-payment rates that are ignored?** It
+   gives more than its installments' numbers, but if those installments are paid on time, no figure
+   is compared. To keep rule 11, it's refused where it would otherwise be said to agree. If it lists
+   the wrong installments, that's still named as a difference.
 
 ## Rules that must always hold
 

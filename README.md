@@ -48,8 +48,11 @@ changes neither a figure nor the exit code.
 
 **The bank's record** has `installments`, `deposits` or both, and a list that's given has to be
 complete. For a statement that ends before the last deposit, give its last day as `deposits_through`.
-An installment needs only its `number`, and the report lists the figures that were left out. The
-steps are compared in this order, each on every installment before the next: which installments
+An installment needs only its `number`, and the report lists the figures that were left out. But a
+record with no `deposits` is refused unless some installment has a figure to compare. An empty
+`deposits` says that nothing was paid.
+
+The steps are compared in this order, each on every installment before the next: which installments
 there are, `gross`, `fee_percent`, `fee`, `due_on`, `paid_on`, `days_early`, `discount_percent`,
 `discount`, `net`, and then each day's total deposit.
 
@@ -74,7 +77,8 @@ The library reads no files and prints nothing. To add it to another Stet project
     }
 
 For figures in place of words, read `rebuilt.installments` and `rebuilt.deposits`, and call
-`comparison.first_difference` and `comparison.shortfall`.
+`comparison.first_difference` and `comparison.shortfall`. Finding no difference means that the record
+agrees only if `comparison.has_figure_to_compare` is true. Otherwise `verdict.of` fails.
 
 ## What's proved
 
@@ -111,6 +115,8 @@ The proofs take Stet's own library on trust, including its dates and how it spli
 - A record is only found to agree if it lists each installment once, every figure that it gives
   matches, and so does each day's total deposit, as far as it has those lists. The early-payment
   rate on an installment that isn't early is exempt.
+- A record is never said to agree unless it has a list of deposits, or a figure that was compared.
+  An installment's number doesn't count, and nor does that exempt rate.
 - A statement with `deposits_through` has to have the deposits up to and on that day, and no others.
 - A difference that's named is at a step that really differs, and no earlier step does. An
   installment that's named as missing, repeated or extra really is. The rebuilt and the recorded

@@ -127,6 +127,26 @@ pub fn first_difference(payout: Payout, record: Record) -> Difference? {
   :deposit(try wrong_deposit(deposits_reached(payout, record), recorded))
 }
 
+// If this is false, finding no difference says nothing about the bank's calculation.
+pub fn has_figure_to_compare(payout: Payout, record: Record) -> Bool {
+  claim result == gives_figure(payout, record)
+
+  if record.deposits is not none { return true }
+
+  record.installments is some(lines) and lines.any(line => {
+    payout.installments.get(line.number - 1) is some(ours) and shares_step(ours, line)
+  })
+}
+
+// Whether both sides have a figure for some step.
+fn shares_step(ours: Installment, line: Line) -> Bool {
+  claim result == line_gives_figure(ours, line)
+
+  Step.all.any(
+    step => rebuilt_figure(ours, step) is not none and recorded_figure(line, step) is not none
+  )
+}
+
 // How much less the record's deposits come to than they should. It's negative if the bank paid too
 // much, and none if the record has no deposits to compare.
 pub fn shortfall(payout: Payout, record: Record) -> Reais? {

@@ -56,7 +56,10 @@ test "a rate that's noted on an installment paid on time isn't a difference" {
 }
 
 fn listed(numbers: [Count]) -> Difference? {
-  compared(Record { installments: numbers.map(number => Line { number }) })
+  compared(Record {
+    ..record.parse(record_text),
+    installments: numbers.map(number => Line { number }),
+  })
 }
 
 test "each installment has to be listed once, in any order" {
@@ -110,5 +113,5 @@ test "the shortfall counts only the deposits that a statement reaches" {
   statement = Record { deposits: [deposit("2027-01-20", 621)] }
   expect shortfall(rebuilt, statement) == 322.49
   expect shortfall(rebuilt, Record { ..statement, deposits_through: date("2027-02-09") }) == -0.88
-  expect shortfall(rebuilt, Record { installments: [] }) is none
+  expect shortfall(rebuilt, Record { installments: [Line { number: 1, fee: 9.97 }] }) is none
 }

@@ -32,10 +32,15 @@ pub data Record {
   deposits: Deposits? = none,
   deposits_through: Date? = none,  // For a statement that ends before the last deposit is due.
 }
-  where installments is not none or deposits is not none, "needs \"installments\" or \"deposits\"",
+  where deposits is not none or has_figure(installments),
+    "has no figure to compare. It needs \"installments\" or \"deposits\", and the installments' numbers aren't enough",
     are_all_within(deposits, deposits_through), "has a deposit after \"deposits_through\""
 
 pub Record is Json
+
+fn has_figure(installments: List<Line>?) -> Bool {
+  installments is some(lines) and lines.any(line => line != Line { number: line.number })
+}
 
 fn are_all_within(deposits: Deposits?, through: Date?) -> Bool {
   (some(listed), some(last)) = (deposits, through) else return true

@@ -1,4 +1,5 @@
 import ./bank
+import ./comparison
 import ./model
 import ./samples { deposit, record_text }
 
@@ -16,6 +17,13 @@ test "a record may have every figure, or only a few" {
 
 test "a record with nothing to compare is refused" {
   expect refusal("\{}").contains(`needs "installments" or "deposits"`)
+}
+
+test "any one figure, on any installment, makes a record valid" {
+  name = each(comparison.Step.all).name
+  value = if name.ends_with("_on") { `"2027-02-10"` } else { "0" }
+  expect refusal(`{"installments": [{"number": 1}, {"number": 2, ` + "\"{name}\": {value}}]}")
+    == "accepted"
 }
 
 test "a misspelled, negative or too precise figure is refused" {

@@ -8,20 +8,46 @@ import ./wording { day, days, percent, reais }
 
 pub data Verdict { difference: Difference?, text: Text }
 
-pub fn of(payout: Payout, record: Record) -> Verdict {
-  claim result.difference == comparison.first_difference(payout, record)
+// A Record always has a figure, but it may have only rates that the payout makes no use of.
+pub data NothingToCompare {}
+
+pub NothingToCompare is Shown {
+  fn text(self) -> LogLine {
+    "has no figure to compare, since an early-payment rate is ignored on an installment that's paid on time"
+  }
+}
+
+pub fn of(payout: Payout, record: Record) -> Verdict fails NothingToCompare {
+  claim if succeeds {
+    result.difference == comparison.first_difference(payout, record)
+  }
 
   // Staff are told that the record agrees exactly when there's no difference.
-  claim result.text.starts_with(
-    "Comparison with the bank's record\n  Every figure in the record agrees.\n"
-  ) == (result.difference is none)
-  claim result.text.starts_with("Comparison with the bank's record\n  First difference: ")
-    == (result.difference is not none)
+  claim if succeeds {
+    result.text.starts_with(
+      "Comparison with the bank's record\n  Every figure in the record agrees.\n"
+    ) == (result.difference is none)
+  }
+
+  claim if succeeds {
+    result.text.starts_with("Comparison with the bank's record\n  First difference: ")
+      == (result.difference is not none)
+  }
 
   // They're never told so of a record that gave nothing to compare.
-  claim if result.difference is none { comparison.gives_figure(payout, record) }
+  claim if succeeds and result.difference is none { comparison.gives_figure(payout, record) }
+
+  // Any other record gets its verdict.
+  claim if fails {
+    not comparison.gives_figure(payout, record)
+      and comparison.first_difference(payout, record) is none
+  }
 
   difference = comparison.first_difference(payout, record)
+  if difference is none and not comparison.has_figure_to_compare(payout, record) {
+    fail NothingToCompare {}
+  }
+
   var text = "Comparison with the bank's record\n"
   text += if difference is some(first) {
     describe(first, payout)

@@ -43,7 +43,7 @@ test "a missing, repeated or extra installment is named" {
     "Rebuilt:  listed once",
     "Recorded: not listed",
   ]
-  expect lines_for(`{"installments": [{"number": 4}, {"number": 4}]}`)[1..3]
+  expect lines_for(`{"installments": [{"number": 4, "fee": 1}, {"number": 4}]}`)[1..3]
     == ["Rebuilt:  not listed", "Recorded: listed 2 times"]
 }
 
@@ -67,6 +67,18 @@ test "a record that agrees says what it left out" {
         + "due date, payment date, days early, early-payment rate, early-payment discount, "
         + "net amount, deposits.",
     ]
+}
+
+test "an early-payment rate is a figure to compare only on an early installment" {
+  on_early =
+    `{"installments": [{"number": 1}, {"number": 2, "discount_percent": 1.99}, {"number": 3}]}`
+  expect lines_for(on_early)[0] == "Every figure in the record agrees."
+
+  on_time =
+    `{"installments": [{"number": 1, "discount_percent": 1.99}, {"number": 2}, {"number": 3}]}`
+  expect lines_for(on_time) fails NothingToCompare {}
+  expect lines_for(on_time.replace(`, {"number": 3}`, ""))[0]
+    == "First difference: the entry for installment 3"
 }
 
 test "a verdict has the bank's mistake, if it made one, and the true shortfall" (seed: u64) {
