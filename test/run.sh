@@ -48,3 +48,15 @@ code=0
 check --installments 3 --record bank.json > /dev/full 2> err || code=$?
 test "$code" = 3
 grep -q 'the output is incomplete' err
+
+# Nor is help that couldn't be written a crash.
+for option in --help -h; do
+  "$PROGRAM" "$option" > out
+  grep -q '^usage: payout-check' out
+  test "$(tail -n 1 out)" = '  -h, --help'
+
+  code=0
+  "$PROGRAM" "$option" > /dev/full 2> err || code=$?
+  test "$code" = 3
+  grep -q 'the output is incomplete' err
+done
