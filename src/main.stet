@@ -117,6 +117,11 @@ fn main() -> u8 {
     every run(_) returned outcome { io.printed() == outcome.output }
   }
 
+  // Whatever is printed, losing it gives 3. So it all goes one way, and nothing else ends the
+  // program.
+  claim Console.print never called and Console.line never called and Exit.quit never called
+  claim (result == 3) == (io.with_stdout failed _)
+
   // A refused sale or file can't pass for a verdict.
   claim if run failed _ { result == 2 }
 
