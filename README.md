@@ -132,6 +132,7 @@ The proofs take Stet's own library on trust, including its dates and how it spli
 - A report ends with the verdict, if a record was given. The command exits with 1 only if a
   difference was found, and never with 0 if one was. It gives either code for a report only after
   printing all of it, and exits with 2 if the sale or a file is refused.
+- It exits with 3 exactly when writing its output fails, whether that's a report or the help.
 
 These proofs stop at the figures. Turning them into text is only tested, and so is reading any input
 but the calendar.
@@ -144,8 +145,8 @@ but the calendar.
 - That the command passes on the file that each option names, unchanged, on generated sales.
 - Reading a contract, a record and the options, and which of those are refused.
 - That another project can add the library and run the example above.
-- By examples alone: the exit codes for a mistyped option and for lost output, the wording of
-  refusals, holidays' names, the reasons why a date moved, and which figures a record left out.
+- By examples alone: the exit code for a mistyped option, the wording of refusals, holidays' names,
+  the reasons why a date moved, and which figures a record left out.
 
 Beside the proofs, whole payouts are compared with a plain model, on generated sales that have
 several fee bands and requests for several installments.

@@ -98,6 +98,15 @@ fn report_error(exit_code: u8, message: Str) -> u8 {
   io.report(exit_code, "payout-check: {system.unquoted_line(message)}")
 }
 
+// Returns the exit code.
+fn print_outcome(outcome: Outcome) -> u8 {
+  io.with_stdout(add => add(outcome.output)) catch e {
+    return report_error(3, "the output is incomplete: {e}")
+  }
+
+  outcome.exit_code
+}
+
 fn main() -> u8 {
   // The exit code is 1 only if a difference was found, and is never 0 if one was.
   claim if result == 1 {
@@ -125,8 +134,12 @@ fn main() -> u8 {
   // A refused sale or file can't pass for a verdict.
   claim if run failed _ { result == 2 }
 
-  // Otherwise the last of two calendars or records would be used, and the first ignored.
-  options = cli.read<Options>("payout-check", reject_repeats: true) catch e { return cli.report(e) }
+  // Without `reject_repeats`, the first of two calendars or records would be ignored.
+  options = cli.read<Options>("payout-check", reject_repeats: true, prints_help: false) catch e {
+    if e.reason is not :help { return cli.report(e) }
+    return print_outcome(Outcome { output: e.help.map(line => "{line}\n").join("") })
+  }
+
   outcome = run(options) catch e {
     return match e {
       BadFile(file) => report_error(2, file.message)
@@ -135,9 +148,5 @@ fn main() -> u8 {
     }
   }
 
-  io.with_stdout(add => add(outcome.output)) catch e {
-    return report_error(3, "the output is incomplete: {e}")
-  }
-
-  outcome.exit_code
+  print_outcome(outcome)
 }
