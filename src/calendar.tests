@@ -50,6 +50,19 @@ test "a second day is refused when it's written as Brazilians write it" {
   expect parse(line) fails InvalidLine { line_number: 1 }
 }
 
+test "a second day after a comma is refused" {
+  expect parse("2027-02-08 Carnaval, dias 8,9\n") fails InvalidLine { line_number: 1 }
+}
+
+test "a second day is refused whatever character is before or after it" {
+  byte = u8(each(0..128))
+  if byte.is_digit() or byte == '\n' { return }  // Those make a longer number, or another line.
+
+  for name in ["dias 8{Char(byte)}9", "e{Char(byte)}9", "dias 9{Char(byte)}8"] {
+    expect parse("2027-02-08 {name}") fails InvalidLine { line_number: 1 }
+  }
+}
+
 // The ways in which someone might write a day in digits, on the line of another holiday.
 fn spellings(day: Date, beside: Date) -> List<Text> {
   var written = List<Text>()
