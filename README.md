@@ -87,10 +87,12 @@ The proofs take Stet's own library on trust, including its dates and how it spli
 **The holiday calendar**
 
 - Every date that's written as 2027-02-09, anywhere outside a comment, is kept as a holiday, or else
-  the file is refused. Refusing a second day in another form, such as 09/02, is only tested.
+  the file is refused.
+- A line is refused if its name has a number from 1 to 31 other than its own day, or has its own day
+  twice. That's any number of one or two digits, unless it's followed by a point and exactly three
+  more, as in "Lei 14.759".
 - Every holiday comes from the start of a line. A file is refused only if it has a bad line, and the
-  first of those is named. A date and a name with no digits make a good line. Which digits a name
-  may have is only tested.
+  first of those is named. A date and a name with no second date or day make a good line.
 - An explanation ends with a warning whenever a due date or a payment is later than the calendar
   reaches. Which warning it is, and that there's no needless one, is only tested.
 

@@ -86,22 +86,28 @@ fn only_date(line: [u8]) -> Date? {
 // A second day can be written in many ways, as in "a 09/02" or "e 9 de fevereiro". So of the
 // numbers that could be one, a name may have only its own day, once, as in "1º de Maio".
 fn may_have_other_day(name: [u8], date: Date) -> Bool {
-  // The claims on `parse` call this too, so it mustn't be free to refuse every name.
+  claim result == not has_only_own_day(name, date)
+
+  // A name with no digits is never refused.
   claim if result { name.any(byte => byte.is_digit()) }
 
-  var own_days = 0
+  var has_own_day = false
   for at in 0..name.size {
+    invariant has_own_day == any done in 0..at { written_day(name, done) is not none }
+    invariant every done in 0..at { not is_other_day(name, done, date) }
+
     day = day_at(name, at) else continue
-    if day != date.day { return true }
-    own_days += 1
+    if day != date.day or has_own_day { return true }
+    has_own_day = true
   }
 
-  own_days > 1
+  false
 }
 
 // Returns the number that starts here, if it could be a day of the month.
 fn day_at(name: [u8], at: Size) -> Int? {
   require at < name.size
+  claim result == written_day(name, at)
 
   if at > 0 and name[at - 1].is_digit() { return none }
 
@@ -124,6 +130,35 @@ spec fn written_date(line: [u8], at: Int) -> Date? {
   if 0 <= at <= line.size - 10 { time.parsed_date(line[at..at + 10]) } else { none }
 }
 
+// They read days for themselves too. A day is from 1 to 31, in one or two digits that have no other
+// digit beside them, and aren't followed by a point and exactly three more.
+spec fn written_day(name: [u8], at: Int) -> Int? {
+  end = if is_number(name, at, at + 1) { at + 1 } else { at + 2 }
+  if not is_number(name, at, end) { return none }
+  if name.get(end) == '.' and is_number(name, end + 1, end + 4) { return none }
+
+  number = value_of_digits(name[at..end], 10)
+  if 1 <= number <= 31 { number } else { none }
+}
+
+// Whether `start..end` is a whole run of digits.
+spec fn is_number(name: [u8], start: Int, end: Int) -> Bool {
+  0 <= start < end <= name.size
+    and (every at in start..end { name[at] is '0'..='9' })
+    and name.get(start - 1) is not some('0'..='9')
+    and name.get(end) is not some('0'..='9')
+}
+
+// Whether a day starts here that isn't the holiday's own, or isn't the name's first.
+spec fn is_other_day(name: [u8], at: Int, date: Date) -> Bool {
+  written_day(name, at) is some(day)
+    and (day != date.day or any earlier in 0..at { written_day(name, earlier) is not none })
+}
+
+spec fn has_only_own_day(name: [u8], date: Date) -> Bool {
+  every at in 0..name.size { not is_other_day(name, at, date) }
+}
+
 // A comment ends at any of Unicode's mandatory line breaks.
 spec fn is_comment(line: [u8]) -> Bool {
   text = line.trim()
@@ -143,7 +178,7 @@ spec fn has_dates_of(calendar: Calendar, line: [u8]) -> Bool {
 spec fn is_holiday_line(line: [u8]) -> Bool {
   written_date(line, 0) is some(date)
     and (line.size == 10 or line[10].is_space())
-    and not may_have_other_day(line[10..], date)
+    and has_only_own_day(line[10..], date)
     and every at in 1..line.size { written_date(line, at) is none }
 }
 
