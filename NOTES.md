@@ -19,7 +19,7 @@
 6. I'm never told that the bank's figures agree when one of them differs, and the step that's named
    is the first that does. The one exception is the early-payment rate that's ignored, below.
 7. A date in the holiday file, outside a comment, is never dropped: it's kept, or the file is
-   refused. The rule on calendar lines below says what isn't taken for a date.
+   refused. README.md says what isn't taken for a date.
 8. My sale is never refused for a reason that isn't true.
 9. The figures in the report are my payout's, and its verdict, shortfall and exit code follow from
    the comparison.
@@ -53,9 +53,7 @@
 - If both warnings about the calendar apply, the one for years with no holiday comes first.
 - A calendar line with no date at its start is refused, and so is one that may have a second day.
   So a name's only number from 1 to 31 is its own day, once, as in "1º de Maio". "Lei 14.759" and
-  "1822" are larger numbers. A second day with no such number, as in "e terça" or "e 20270209",
-  passes for part of the name, and so does the same day of a named month, as in "e 8 de março" on
-  the line of 2027-02-08.
+  "1822" are larger numbers.
 - A calendar's lines end with LF or CR LF. A comment with any other line break in it is refused.
 - A contract or a record with an unknown name is refused, and so is a figure that's negative or too
   precise: amounts have two decimal places, and percentages four, apart from trailing zeros. Only

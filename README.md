@@ -39,7 +39,9 @@ examples/ has one of each. Dates are written as 2027-01-20, and numbers in JSON 
 | `early_percent_per_month` | Simple interest, by the day, on a 30-day month. Needed only for early payment. |
 
 **The holiday calendar** has a date on each line, with an optional name. A line that starts with #
-is a comment. Each day needs its own line, so "2027-02-08 e 09/02 Carnaval" is refused.
+is a comment. Each day needs its own line, so "2027-02-08 e 09/02 Carnaval" is refused. But a second
+day with no number of its own, as in "e terça", passes for part of the name, and isn't a holiday. So
+does "e 20270209", or "e 8 de março" on the line of an 8th.
 
 No holiday is built in. A calendar is taken to reach to the end of the month of its latest holiday.
 The report warns if a due date or a payment is later than that, or in a year for which the calendar
