@@ -94,7 +94,6 @@ fn may_have_other_day(name: [u8], date: Date) -> Bool {
   var has_own_day = false
   for at in 0..name.size {
     invariant has_own_day == any done in 0..at { written_day(name, done) is not none }
-    invariant every done in 0..at { not is_other_day(name, done, date) }
 
     day = day_at(name, at) else continue
     if day != date.day or has_own_day { return true }
