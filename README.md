@@ -136,7 +136,8 @@ The proofs take Stet's own library on trust, including its dates and how it spli
 - A report ends with the verdict, if a record was given. The command exits with 1 only if a
   difference was found, and never with 0 if one was. It gives either code for a report only after
   printing all of it, and exits with 2 if the sale or a file is refused.
-- It exits with 3 exactly when writing its output fails, whether that's a report or the help.
+- Unless a closed pipe ends it, it exits with 3 exactly when writing its output fails, whether that's
+  a report or the help.
 
 These proofs stop at the figures. Turning them into text is only tested, and so is reading any input
 but the calendar.
@@ -147,7 +148,8 @@ but the calendar.
   sales have every figure of their explanation checked, and generated records with a planted mistake
   have their whole verdict checked.
 - That the command passes on the file that each option names, unchanged, on generated sales.
-- Reading a contract, a record and the options, and which of those are refused.
+- Reading a contract, a record and the options, and which of those are refused. Generated records
+  have each of their amounts written in turn with three digits after its point.
 - That another project can add the library and run the example above.
 - By examples alone: the exit code for a mistyped option, the wording of refusals, holidays' names,
   the reasons why a date moved, and which figures a record left out.
@@ -158,6 +160,6 @@ several fee bands and requests for several installments.
 ## What's checked at run time
 
 The types check each value as it's read or built: that no amount in a record is negative, that a
-percentage is from 0 to 100, and that fee bands don't overlap. The code that compares and explains
-isn't proved free of panics. If one of its checks failed, the command would stop with code 101 and
-print no report.
+percentage is from 0 to 100, that a record has more than its installments' numbers, and that fee
+bands don't overlap. The code that compares and explains isn't proved free of panics. If one of its
+checks failed, the command would stop with code 101 and print no report.
