@@ -2,10 +2,11 @@
 
 ## Open questions
 
-1. **Should a record be refused if its only figures are early-payment rates that are ignored?** It
-   gives more than its installments' numbers, but if those installments are paid on time, no figure
-   is compared. To keep rule 11, it's refused where it would otherwise be said to agree. If it lists
-   the wrong installments, that's still named as a difference.
+1. **Should a record's `sale` that can't be an id, such as "" or "A 17", be refused?** It's refused
+   with its place, like any other malformed value. It could instead be named as an unknown sale.
+2. **Should a report on many sales say where leftover centavos go if no sale has any?** Every one of
+   the ticket's cases has some. It always says so, as a term of the contract, though a single sale's
+   report says so only if there are some.
 
 ## Rules that must always hold
 
@@ -26,6 +27,11 @@
 10. I'm warned whenever one of my due dates or payments is later than my calendar reaches.
 11. I'm never told that a record agrees when it gave nothing to compare.
 12. An amount that could be meant as thousands of reais is never read as a few reais.
+13. Each day's deposit is exactly the sum of what my sales would each be paid that day alone: none
+    is lost, counted twice or changed by another.
+14. I'm never told that a record agrees when its list lacks an installment of the period, or when
+    its mistakes cancel out between sales.
+15. Every rule that holds for one sale holds for many.
 
 ## Other rules
 
@@ -35,7 +41,8 @@
   than the rate on the whole sale. A fee is a percentage, with no fixed part.
 - A date on a weekend or a holiday moves forward, to the next business day.
 - A record's early-payment rate on an installment that's paid on time is ignored, whatever it is,
-  since it moves no money.
+  since it moves no money. A record with no other figure is refused, for one sale or many, unless it
+  lists the wrong installments, which is named as a difference.
 - Fees are compared before dates, so a record with both wrong is said to differ at the fee.
 - A requested early date moves to a business day first. If that's on or after the due date, the
   installment is paid on its due date with no discount, and the report says why.
@@ -60,8 +67,24 @@
   `days_early` may be negative.
 - A record's amount with exactly three digits after its point is refused even if it's quoted, is
   0.000 or has an exponent, as in 1.250e0. 1.2500 is valid, and so is a percentage of 2.990.
-- A record covers one sale. Its credits on one day are added up, and its lists may be in any order.
-- Of several installments that differ at one step, the lowest is named. One that the sale doesn't
-  have is named before one that's missing or repeated.
+- A record's credits on one day are added up, and its lists may be in any order.
+- A statement's period runs from `deposits_from` to `deposits_through`, with both days. An end that's
+  left out is open. A deposit outside it is refused, and so is a period that ends before it starts.
+- With `--sales`, a record's list needs the installments whose rebuilt payment is in the period,
+  whatever day the bank gives them. Others are compared if they're listed, and are otherwise counted
+  as not checked. A single sale's list has to be complete.
+- A recorded installment needs `sale` with `--sales`, and can't have it without, even as null.
+- Of several installments that differ at one step, the one of the file's earliest sale is named, and
+  then the lowest.
+- Of several wrong entries, one for an unknown sale is named first, by the lowest id in ASCII order
+  and then the lowest number. Next is a number that its sale doesn't have, and then one that's
+  missing or repeated. Both of those go by the file's order, and then by number.
+- A sales file's header is its first line that isn't blank, in lower case. Line numbers count blank
+  lines too, and a repeated id is refused at its second line. A tab counts as a space.
+- A sales file is refused at its first bad line, or else if it has no sales or its total is too large
+  to hold, or else for its first sale that can't be rebuilt.
+- A file with one sale is reported and compared as a file with many is.
+- `--on` changes only which deposit is shown and totaled, and never the widths, the warnings, the
+  comparison or the exit code. A day whose installments net R$ 0,00 still has a deposit.
 - The report is in English, with Brazilian separators in amounts and percentages. Counts of days
   and installments have none.
