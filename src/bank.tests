@@ -15,11 +15,9 @@ pub fn keep_books(payout: Payout, seed: u64) -> Books {
   var rng = random.stream(seed, 1)
   var lines = payout.installments.map(it => correct_line(it))
 
-  // A statement ends on a deposit's day or right beside it, where a slip would show.
-  near = (rng.choice(payout.deposits) else never).date
-  through: Date? = if rng.chance(0.5) { shifted(near, rng.between(-1, 1)) } else { none }
+  (from, through) = period(payout, edit rng)
   var credits = payout.installments
-    .filter(it => it.paid_on <= (through else it.paid_on))
+    .filter(it => (from else it.paid_on) <= it.paid_on <= (through else it.paid_on))
     .map(it => Deposit { date: it.paid_on, amount: it.net() })
 
   mistake = match rng.below(4) {
@@ -32,9 +30,24 @@ pub fn keep_books(payout: Payout, seed: u64) -> Books {
   rng.shuffle(edit lines)
   rng.shuffle(edit credits)
   Books {
-    record: Record { installments: lines, deposits: credits, deposits_through: through },
+    record: Record {
+      installments: lines,
+      deposits: credits,
+      deposits_from: from,
+      deposits_through: through,
+    },
     mistake,
   }
+}
+
+// A statement starts and ends on a deposit's day or right beside it, where a slip would show.
+fn period(payout: Payout, edit rng: Rng) -> (Date?, Date?) {
+  ends = List.filled_by(2, _ => {
+    shifted((rng.choice(payout.deposits) else never).date, rng.between(-1, 1))
+  })
+
+  from = if rng.chance(0.5) { ends.min() } else { none }
+  (from, if rng.chance(0.5) { ends.max() } else { none })
 }
 
 fn shifted(date: Date, by: Int) -> Date { date.plus_days(by) else panic("sales stay near 2028") }

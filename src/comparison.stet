@@ -237,19 +237,20 @@ fn wrong_deposit(rebuilt: [Deposit], recorded: [Deposit]) -> WrongDeposit? {
   WrongDeposit { date, rebuilt: ours.on(date), recorded: theirs.on(date) }
 }
 
-// A statement speaks for every day up to its last, and for that day too. This doesn't call
+// A statement speaks for its first day, its last and those between. This doesn't call
 // `Record.reaches`, so that a slip there can't change the claims too.
-spec fn is_after_statement(date: Date, record: Record) -> Bool {
-  record.deposits_through is some(last) and date > last
+spec fn is_outside_statement(date: Date, record: Record) -> Bool {
+  (record.deposits_from is some(first) and date < first)
+    or (record.deposits_through is some(last) and date > last)
 }
 
 // What the record's deposits ought to come to on a day.
 spec fn centavos_owed(payout: Payout, record: Record, date: Date) -> Int {
-  if is_after_statement(date, record) { 0 } else { deposits.centavos_on(payout.deposits, date) }
+  if is_outside_statement(date, record) { 0 } else { deposits.centavos_on(payout.deposits, date) }
 }
 
 spec fn total_owed(payout: Payout, record: Record) -> Int {
-  payout.deposits.sum(deposit => if is_after_statement(deposit.date, record) {
+  payout.deposits.sum(deposit => if is_outside_statement(deposit.date, record) {
     0
   } else {
     deposit.amount.units

@@ -108,6 +108,19 @@ test "a deposit isn't missing from a statement that ends before it" {
     == differs("2027-02-10", 323.37, 0)
 }
 
+test "a deposit isn't missing from a statement that starts after it" {
+  statement = Record { deposits: [deposit("2027-02-10", 323.37)] }
+  expect compared(Record { ..statement, deposits_from: date("2027-01-21") }) is none
+  expect compared(Record { ..statement, deposits_from: date("2027-01-20") })
+    == differs("2027-01-20", 620.12, 0)
+}
+
+test "a single sale's list has to be complete, whatever the period" {
+  lines: List<Line> = [Line { number: 1, fee: 9.97 }]
+  expect compared(Record { installments: lines, deposits_from: date("2027-02-10") })
+    == :listing(2, 0)
+}
+
 test "the shortfall counts only the deposits that a statement reaches" {
   rebuilt = payout.rebuild(sale_with([early(2, 3, "2027-01-20")]), terms(), holidays())
   statement = Record { deposits: [deposit("2027-01-20", 621)] }

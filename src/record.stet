@@ -30,11 +30,15 @@ pub type Deposits = List<Deposit>
 pub data Record {
   installments: List<Line>? = none,
   deposits: Deposits? = none,
+  deposits_from: Date? = none,     // For a statement that starts after the first deposit was due.
   deposits_through: Date? = none,  // For a statement that ends before the last deposit is due.
 }
   where deposits is not none or has_figure(installments),
     "has no figure to compare. It needs \"installments\" or \"deposits\", and the installments' numbers aren't enough",
-    are_all_within(deposits, deposits_through), "has a deposit after \"deposits_through\""
+    is_in_order(deposits_from, deposits_through),
+    "has a \"deposits_through\" that's before its \"deposits_from\"",
+    are_all_within(deposits, deposits_from, none), "has a deposit before \"deposits_from\"",
+    are_all_within(deposits, none, deposits_through), "has a deposit after \"deposits_through\""
 
 pub Record is Json
 
@@ -42,9 +46,15 @@ fn has_figure(installments: List<Line>?) -> Bool {
   installments is some(lines) and lines.any(line => line != Line { number: line.number })
 }
 
-fn are_all_within(deposits: Deposits?, through: Date?) -> Bool {
-  (some(listed), some(last)) = (deposits, through) else return true
-  listed.all(deposit => deposit.date <= last)
+fn are_all_within(deposits: Deposits?, from: Date?, through: Date?) -> Bool {
+  listed = deposits else return true
+  listed.all(deposit => is_in_order(from, deposit.date) and is_in_order(deposit.date, through))
+}
+
+// An end that's left out is open.
+fn is_in_order(from: Date?, through: Date?) -> Bool {
+  (some(first), some(last)) = (from, through) else return true
+  first <= last
 }
 
 // An unknown name is refused, since a misspelled figure would otherwise go unchecked.
@@ -75,5 +85,7 @@ fn has_three_places(number: Str) -> Bool {
   number.cut('.') is (_, some(fraction)) and fraction.skip(0, digits) == 3
 }
 
-// Whether the record's list of deposits speaks for this day.
-pub fn Record.reaches(self, date: Date) -> Bool { date <= (@deposits_through else date) }
+// Whether this day is in the statement's period.
+pub fn Record.reaches(self, date: Date) -> Bool {
+  (@deposits_from else date) <= date <= (@deposits_through else date)
+}

@@ -99,6 +99,20 @@ test "a statement can't list a deposit after its own end" {
   expect refusal(deposits + `"2027-01-19"}`).contains("has a deposit after")
 }
 
+test "a statement can't list a deposit before its own start" {
+  deposits = `{"deposits": [{"date": "2027-01-20", "amount": 1}], "deposits_from": `
+  expect refusal(deposits + `"2027-01-20"}`) == "accepted"
+  expect refusal(deposits + `"2027-01-21"}`) == `has a deposit before "deposits_from"`
+}
+
+test "a period may be one day, but can't end before it starts" {
+  list = each(`{"deposits": []`, `{"installments": [{"number": 1, "fee": 1}]`)
+  period = list + `, "deposits_from": "2027-01-20", "deposits_through": `
+  expect refusal(period + `"2027-01-20"}`) == "accepted"
+  expect refusal(period + `"2027-01-19"}`)
+    == `has a "deposits_through" that's before its "deposits_from"`
+}
+
 test "deposits that are too large to add up are refused" {
   huge = record_text.replace("620.12", "92233720368547758.07")
   expect refusal(huge) == `"deposits": add up to too much`

@@ -133,10 +133,13 @@ fn left_out(payout: Payout, record: Record) -> List<Text> {
     gaps.push("installments")
   }
 
-  if record.deposits is none {
-    gaps.push("deposits")
-  } else if record.deposits_through is some(last)
-      and payout.deposits.any(deposit => deposit.date > last) {
+  if record.deposits is none { return gaps + ["deposits"] }
+
+  if record.deposits_from is some(first) and payout.deposits.any(deposit => deposit.date < first) {
+    gaps.push("deposits before {day(first)}")
+  }
+
+  if record.deposits_through is some(last) and payout.deposits.any(deposit => deposit.date > last) {
     gaps.push("deposits after {day(last)}")
   }
 

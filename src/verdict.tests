@@ -95,8 +95,9 @@ test "a verdict has the bank's mistake, if it made one, and the true shortfall" 
   }
 
   final_day = (rebuilt.deposits.last() else never).date
+  from = books.record.deposits_from else rebuilt.deposits[0].date
   through = books.record.deposits_through else final_day
-  owed = rebuilt.installments.filter(it => it.paid_on <= through).sum(it => it.net())
+  owed = rebuilt.installments.filter(it => from <= it.paid_on <= through).sum(it => it.net())
   paid = (books.record.deposits else never).sum(credit => credit.amount)
   outcome = if paid == owed {
     "the right total"
@@ -107,8 +108,12 @@ test "a verdict has the bank's mistake, if it made one, and the true shortfall" 
   }
 
   expected.push("The bank's deposits come to {reais(paid)}, which is {outcome}.")
-  if through < final_day {
-    expected.push("Not in the record, so not checked: deposits after {day(through)}.")
+
+  var gaps = List<Text>()
+  if from > rebuilt.deposits[0].date { gaps.push("deposits before {day(from)}") }
+  if through < final_day { gaps.push("deposits after {day(through)}") }
+  if not gaps.is_empty() {
+    expected.push("Not in the record, so not checked: {gaps.join(", ")}.")
   }
 
   expect of(rebuilt, books.record).text.lines()[1..].map(line => "{line.trim()}") == expected
