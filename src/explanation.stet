@@ -36,7 +36,7 @@ pub fn explain(payout: Payout) -> Text {
 
 // States every term that was used, since the contract may have left some to their defaults.
 fn describe_terms(payout: Payout) -> Text {
-  sale = payout.sale
+  sale = payout.sales[0]
   contract = payout.contract
   count = wording.installments(sale.installments)
   var text = "Sale of {reais(sale.amount)} on {day(sale.date)}, in {count}\n"
@@ -55,7 +55,7 @@ fn describe_terms(payout: Payout) -> Text {
 }
 
 fn describe_installment(installment: Installment, payout: Payout) -> Text {
-  var text = "  Installment {installment.number} of {payout.sale.installments}\n"
+  var text = "  Installment {installment.number} of {payout.sales[0].installments}\n"
   for note in date_notes(installment, payout.calendar) { text += "    {note}\n" }
 
   text += row(payout, " ", installment.gross, "share of the sale")
@@ -102,7 +102,7 @@ fn why_closed(date: Date, calendar: Calendar) -> Text {
 
 fn describe_totals(payout: Payout) -> Text {
   "In all\n"
-    + row(payout, " ", payout.sale.amount, "sale")
+    + row(payout, " ", payout.sales[0].amount, "sale")
     + row(payout, "-", payout.installments.sum(installment => installment.fee), "card fees")
     + row(
       payout,
@@ -115,7 +115,7 @@ fn describe_totals(payout: Payout) -> Text {
 
 // No amount is larger than the sale, so its width lines them all up.
 fn row(payout: Payout, sign: Str, amount: Amount, label: Str) -> Text {
-  "    {sign} {reais(amount).pad_start(reais(payout.sale.amount).size)}  {label}\n"
+  "    {sign} {reais(amount).pad_start(reais(payout.sales[0].amount).size)}  {label}\n"
 }
 
 fn missing_years_warning(payout: Payout) -> Text {

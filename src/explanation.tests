@@ -139,7 +139,7 @@ fn dated(label: Str, from: Date, to: Date) -> Phrases {
 }
 
 fn expected_terms(payout: Payout) -> List<Phrases> {
-  sale = payout.sale
+  sale = payout.sales[0]
   var lines: List<Phrases> = [["Sale", reais(sale.amount), day(sale.date), "{sale.installments}"]]
 
   leftover = sale.amount.units - sale.amount.units / sale.installments * sale.installments
@@ -187,17 +187,17 @@ fn expected_lines(payout: Payout) -> List<Phrases> {
   for deposit in payout.deposits {
     lines.push(["Deposit", reais(deposit.amount), day(deposit.date)])
     for it in payout.installments.filter(it => it.paid_on == deposit.date) {
-      lines += expected_installment(it, payout.sale.installments)
+      lines += expected_installment(it, payout.sales[0].installments)
     }
   }
 
   fees = payout.installments.sum(it => it.fee)
   discounts = payout.installments.sum(it => it.discount)
   lines.push(["In all"])
-  lines.push([reais(payout.sale.amount), "sale"])
+  lines.push([reais(payout.sales[0].amount), "sale"])
   lines.push(["-", reais(fees), "card fees"])
   lines.push(["-", reais(discounts), "discounts"])
-  lines.push(["=", reais(payout.sale.amount - fees - discounts), "deposited"])
+  lines.push(["=", reais(payout.sales[0].amount - fees - discounts), "deposited"])
 
   unlisted = [2027, 2028, 2029].filter(year => {
     payout.installments.any(it => it.paid_on.year == year or it.due_on.year == year)
@@ -237,5 +237,7 @@ test "an explanation has the payout's figures for a sale of any size" (
   amount: payout.SaleAmount,
 ) {
   small = model.rebuilt(model.busy_case(seed))
-  expect_own_figures(payout.rebuild(Sale { ..small.sale, amount }, small.contract, small.calendar))
+  expect_own_figures(
+    payout.rebuild(Sale { ..small.sales[0], amount }, small.contract, small.calendar)
+  )
 }

@@ -188,7 +188,7 @@ test "any sale gets its own report, and exits with 1 just if the bank erred" (se
     write_file("contract.json", json.encode(rebuilt.contract))
     write_file("holidays.txt", rebuilt.calendar.holidays.map((date, _) => "{date}\n").join(""))
     write_file("bank.json", json.encode(books.record))
-    expect run_command("{typed_options(rebuilt.sale)} {files} --record bank.json")
+    expect run_command("{typed_options(rebuilt.sales[0])} {files} --record bank.json")
       == CommandResult {
         exit_code: if books.mistake is none { 0 } else { 1 },
         stdout: "{explanation.explain(rebuilt)}\n{verdict.of(rebuilt, books.record).text}",

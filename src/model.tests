@@ -178,14 +178,16 @@ fn fee_table(case: Case) -> List<FeeBand> {
   if case.is_reversed { listed.reversed() } else { listed }
 }
 
-pub fn rebuilt(case: Case) -> payout.Payout {
-  sale = Sale {
+fn sale_of(case: Case) -> Sale {
+  Sale {
     date: date_at(case.sold),
     amount: Reais.units(case.centavos),
     installments: case.wishes.size,
     early: requests(case),
   }
+}
 
+pub fn rebuilt(case: Case) -> payout.Payout {
   terms = Contract {
     fees: fee_table(case),
     remainder: case.remainder,
@@ -198,9 +200,30 @@ pub fn rebuilt(case: Case) -> payout.Payout {
     early_percent_per_month: Rate.units(case.monthly_rate * 100),
   }
 
-  payout.rebuild(sale, terms, Calendar {
+  payout.rebuild(sale_of(case), terms, Calendar {
     holidays: Map.of(case.holidays, day => (date_at(day), "")),
   })
+}
+
+// Their order in a file isn't their order in ASCII, and two differ only by case.
+const ids = ["b", "B", "9", "A-1", "10"]
+
+// Sales under one contract and calendar, which are made within days so that they share deposits.
+fn busy_cases(seed: u64) -> List<Case> {
+  var rng = random.stream(seed, 2)
+  first = busy_case(seed)
+  List.filled_by(rng.between(1, ids.size), index => {
+    other = busy_case(seed +% u64(index))
+    sold = rng.between(max(first.sold - 3, 0), first.sold)
+    Case { ..first, sold, centavos: other.centavos, wishes: other.wishes }
+  })
+}
+
+pub fn busy_bundle(seed: u64) -> payout.Payout {
+  cases = busy_cases(seed)
+  first = rebuilt(cases[0])
+  sales = List.filled_by(cases.size, index => Sale { ..sale_of(cases[index]), id: ids[index] })
+  payout.rebuild_all(sales, first.contract, first.calendar)
 }
 
 fn expect_matches_model(case: Case) {
@@ -209,7 +232,10 @@ fn expect_matches_model(case: Case) {
     return
   }
 
-  actual = rebuilt(case)
+  expect_rows(rebuilt(case), rows)
+}
+
+fn expect_rows(actual: payout.Payout, rows: [Row]) {
   expect actual.installments.map(
     it => (it.gross.units, it.fee.units, it.due_on, it.paid_on, it.discount.units)
   ) == rows.map(row => (row.gross, row.fee, date_at(row.due), date_at(row.paid), row.discount))
@@ -238,4 +264,17 @@ test "busy cases often have a later fee band, and a range of discounted installm
   })
 
   expect rich >= 40
+}
+
+test "many sales are each paid what the model pays them alone" (seed: u64) {
+  rows = busy_cases(seed).flat_map(case => model(case) else panic("a busy case isn't refused"))
+  expect_rows(busy_bundle(seed), rows)
+}
+
+test "busy bundles often have a deposit that two sales share" {
+  sharing = List.filled_by(200, seed => busy_bundle(u64(seed)).installments).count(all => {
+    all.any(one => all.any(other => one.paid_on == other.paid_on and one.sale != other.sale))
+  })
+
+  expect sharing >= 80
 }

@@ -1,5 +1,8 @@
-// Rebuilds what a merchant should be paid for one sale. This is the library's main entry point.
+// Rebuilds what a merchant should be paid for one sale or many. It's the library's main entry
+// point.
 pub module
+
+part bundle
 
 import time { Date }
 import ./calendar { Calendar }
@@ -11,6 +14,12 @@ import ./wording
 
 pub type SaleAmount = Reais where it > 0, "must be above zero"
 
+pub type SaleId = Text where is_id(it), "must be one or more ASCII letters, digits, - or _"
+
+fn is_id(text: [u8]) -> Bool {
+  not text.is_empty() and text.all(byte => byte is 'a'..='z' | 'A'..='Z' | '0'..='9' | '-' | '_')
+}
+
 // An early-payment rate is for a month of this many days.
 const days_per_month = 30
 
@@ -20,6 +29,7 @@ pub data EarlyRequest { first: Count, last: Count, date: Date } where first <= l
 fn EarlyRequest.covers(self, number: Int) -> Bool { @first <= number <= @last }
 
 pub data Sale {
+  id: SaleId? = none,  // A sale that's checked on its own has none.
   date: Date,
   amount: SaleAmount,
   installments: Count,
@@ -27,6 +37,7 @@ pub data Sale {
 }
 
 pub data Installment {
+  sale: SaleId? = none,
   number: Count,
   gross: Amount,
   fee_percent: Percent,
@@ -56,10 +67,10 @@ pub fn Installment.days_early(self) -> Int {
 
 // A payout keeps what it was worked out from, so that it can be explained.
 pub type Payout {
-  pub readonly sale: Sale,
+  pub readonly sales: List<Sale>,
   pub readonly contract: Contract,
   pub readonly calendar: Calendar,
-  pub readonly installments: List<Installment>,  // In order of their numbers.
+  pub readonly installments: List<Installment>,  // In order of their sales, and then by number.
   pub readonly deposits: List<Deposit>,          // In order of their dates.
 }
 
@@ -95,7 +106,7 @@ pub fn rebuild(sale: Sale, contract: Contract, calendar: Calendar) -> Payout fai
 
   // A payout is explained by the inputs that it really came from.
   claim if succeeds {
-    result.sale == sale and result.contract == contract and identical(result.calendar, calendar)
+    result.sales == [sale] and result.contract == contract and identical(result.calendar, calendar)
   }
 
   // A valid sale always gets its payout, since the reason for a refusal is always true.
@@ -129,16 +140,7 @@ pub fn rebuild(sale: Sale, contract: Contract, calendar: Calendar) -> Payout fai
     }
   }
 
-  // Each day on which something is paid has one deposit, and they come in order.
-  claim if succeeds {
-    (every i in 1..result.deposits.size { result.deposits[i - 1].date < result.deposits[i].date })
-      and (every deposit in result.deposits {
-        any installment in result.installments { installment.paid_on == deposit.date }
-      })
-      and every installment in result.installments {
-        any deposit in result.deposits { deposit.date == installment.paid_on }
-      }
-  }
+  claim if succeeds { has_one_deposit_a_day(result.deposits, result.installments) }
 
   // No deposit is dated before the sale.
   claim if succeeds {
@@ -146,6 +148,20 @@ pub fn rebuild(sale: Sale, contract: Contract, calendar: Calendar) -> Payout fai
   }
 
   installments = installments_of(sale, contract, calendar)
+  Payout { sales: [sale], contract, calendar, deposits: deposits_of(installments), installments }
+}
+
+fn deposits_of(installments: [Installment]) -> List<Deposit> {
+  require installments.sum(installment => installment.gross.units) <= Int.max_value()
+  claim every date: Date {
+    deposits.centavos_on(result, date) == net_on(installments, date)
+  }
+
+  claim has_one_deposit_a_day(result, installments)
+  claim result.sum(deposit => deposit.amount.units)
+      + installments.sum(installment => installment.fee.units + installment.discount.units)
+    == installments.sum(installment => installment.gross.units)
+
   payments = installments.map(installment => Deposit {
     date: installment.paid_on,
     amount: installment.net(),
@@ -153,7 +169,7 @@ pub fn rebuild(sale: Sale, contract: Contract, calendar: Calendar) -> Payout fai
 
   prove payments.sum(payment => payment.amount.units)
     <= installments.sum(installment => installment.gross.units)
-  Payout { sale, contract, calendar, installments, deposits: deposits.by_day(payments) }
+  deposits.by_day(payments)
 }
 
 fn installments_of(sale: Sale, contract: Contract, calendar: Calendar) -> List<Installment> {
@@ -162,7 +178,8 @@ fn installments_of(sale: Sale, contract: Contract, calendar: Calendar) -> List<I
     result.size == sale.installments
       and result.sum(installment => installment.gross.units) == sale.amount.units
       and every index, installment in result {
-        installment.number == index + 1
+        installment.sale == sale.id
+          and installment.number == index + 1
           and installment.gross.units
             == split.share(sale.amount.units, sale.installments, contract.remainder, index)
       }
@@ -218,7 +235,10 @@ fn installment_of(
   require number <= sale.installments
   proved require contract.fee_percent(sale.installments) == fee_percent
   proved require every request in sale.early { request.date >= sale.date }
-  claim if succeeds { result.number == number and result.gross == gross }
+  claim if succeeds {
+    result.sale == sale.id and result.number == number and result.gross == gross
+  }
+
   claim if succeeds { has_right_fee(result, sale, contract) }
   claim if succeeds { has_right_due_date(result, sale, contract, calendar) }
   claim if succeeds { has_right_payment_date(result, sale, calendar) }
@@ -245,6 +265,7 @@ fn installment_of(
     else fail Problem.discount_too_large(number)
 
   Installment {
+    sale: sale.id,
     number,
     gross,
     fee_percent,
@@ -381,4 +402,15 @@ spec fn net_on(installments: [Installment], date: Date) -> Int {
   } else {
     0
   })
+}
+
+// Each day on which something is paid has one deposit, and they come in order.
+spec fn has_one_deposit_a_day(made: [Deposit], installments: [Installment]) -> Bool {
+  (every i in 1..made.size { made[i - 1].date < made[i].date })
+    and (every deposit in made {
+      any installment in installments { installment.paid_on == deposit.date }
+    })
+    and every installment in installments {
+      any deposit in made { deposit.date == installment.paid_on }
+    }
 }

@@ -1,5 +1,5 @@
 import ./contract { FeeBand }
-import ./samples { date, deposit, early, holidays, sale, sale_with, terms }
+import ./samples { date, deposit, early, four_sales, holidays, sale, sale_with, terms }
 
 fn due_dates(payout: Payout) -> List<Text> { payout.installments.map(it => "{it.due_on}") }
 
@@ -106,4 +106,30 @@ test "installments that are paid on one day share a deposit" {
 test "an early installment can share a deposit with one that's on time" {
   expect with_early([early(3, 3, "2027-02-10")]).deposits
     == [deposit("2027-02-10", 634.72), deposit("2027-03-08", 323.36)]
+}
+
+test "sales that are paid on one day share a deposit" {
+  expect rebuild_all(four_sales(), terms(), holidays()).deposits
+    == [deposit("2027-01-20", 313.28), deposit("2027-02-10", 1171.26), deposit("2027-03-09", 48.50)]
+}
+
+test "the first sale that can't be rebuilt is named" {
+  sales: Sales = four_sales() + [
+    Sale { ..sale(), id: "K77", installments: 13 },
+    Sale { ..sale(), id: "A1", installments: 14 },
+  ]
+  expect rebuild_all(sales, terms(), holidays()) fails RefusedSale {
+    id: "K77",
+    problem: :no_fee_band(13),
+  }
+}
+
+test "sales need ids of their own, and a total that can be held" {
+  first = Sale { ..sale(), id: "A", amount: 0.01 }
+  second = Sale { ..sale(), id: "a", amount: Reais.units(Int.max_value() - 1) }
+  expect rebuild_all([first, second], terms(), holidays()).deposits.size == 3
+  expect Sales.of([Sale { ..first, amount: 0.02 }, second]) is none
+  expect Sales.of([first, first]) is none
+  expect Sales.of([first, sale()]) is none
+  expect Sales.of([]) is none
 }

@@ -4,7 +4,7 @@ import ./calendar { Calendar }
 import ./contract { Contract }
 import ./deposits { Deposit }
 import ./money { Amount }
-import ./payout { EarlyRequest, Sale }
+import ./payout { EarlyRequest, Sale, Sales }
 import ./split { Count }
 
 pub fn date(text: Str) -> Date { Date.parse(text) else panic("a test's date is valid") }
@@ -19,6 +19,16 @@ pub fn early(first: Count, last: Count, on: Str) -> EarlyRequest {
 }
 
 pub fn sale_with(requests: [EarlyRequest]) -> Sale { Sale { ..sale(), early: copy requests } }
+
+// All four have an installment that's paid on 2027-02-10, and A17 has two.
+pub fn four_sales() -> Sales {
+  [
+    Sale { id: "B2", date: date("2027-01-11"), amount: 250, installments: 1 },
+    Sale { ..sale_with([early(2, 2, "2027-01-20"), early(3, 3, "2027-02-10")]), id: "A17" },
+    Sale { id: "B3", date: date("2027-01-11"), amount: 250, installments: 1 },
+    Sale { id: "C-9", date: date("2027-01-08"), amount: 99.99, installments: 2 },
+  ]
+}
 
 pub fn deposit(on: Str, amount: Amount) -> Deposit { Deposit { date: date(on), amount } }
 
