@@ -30,6 +30,14 @@ pub fn four_sales() -> Sales {
   ]
 }
 
+pub const sales_text = """
+  id;date;amount;installments;early
+  B2;2027-01-11;250,00;1;
+  A17;2027-01-07;1.000,00;3;2:2027-01-20 3:2027-02-10
+  B3;2027-01-11;250,00;1;
+  C-9;2027-01-08;99,99;2;
+  """
+
 pub fn deposit(on: Str, amount: Amount) -> Deposit { Deposit { date: date(on), amount } }
 
 pub fn holidays() -> Calendar {

@@ -1,4 +1,4 @@
-// Values as support staff type them on the command line.
+// Values as support staff type them on the command line, or in a sales file.
 import time { Date }
 import ./money { Reais }
 import ./payout { EarlyRequest, SaleAmount }
@@ -52,4 +52,4 @@ pub TypedRequest is Shown, FromText {
   }
 }
 
-fn read_count(text: Str) -> Count? { Count.of(try text.to_int()) }
+pub fn read_count(text: Str) -> Count? { Count.of(try text.to_int()) }
