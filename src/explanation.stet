@@ -5,10 +5,11 @@ import printf
 import time { Date }
 import ./calendar { Calendar }
 import ./money { Amount, Reais }
-import ./payout { Installment, Payout }
+import ./payout { Installment, Payout, Sale }
 import ./wording { day, days, percent, reais }
 
-pub fn explain(payout: Payout) -> Text {
+// With `on`, only that day's deposit is shown and totaled, but the warnings still cover every day.
+pub fn explain(payout: Payout, on: Date? = none) -> Text {
   // It ends with a warning whenever a due date or a payment is later than the calendar reaches.
   claim every installment in payout.installments {
     (payout.calendar.reaches(installment.due_on) and payout.calendar.reaches(installment.paid_on))
@@ -16,17 +17,7 @@ pub fn explain(payout: Payout) -> Text {
   }
 
   var sections: List<Text> = [describe_terms(payout)]
-  by_date = payout.installments.group_by(installment => installment.paid_on)
-  for deposit in payout.deposits {
-    var section = "Deposit of {reais(deposit.amount)} on {day(deposit.date)}\n"
-    for installment in by_date.get(deposit.date) else panic("a deposit has an installment") {
-      section += describe_installment(installment, payout)
-    }
-
-    sections.push(section)
-  }
-
-  sections.push(describe_totals(payout))
+  sections.append(describe_deposits(payout, on))
 
   // A calendar that stops short would make a correct deposit look like the bank's mistake.
   warnings = missing_years_warning(payout) + short_year_warning(payout)
@@ -36,16 +27,8 @@ pub fn explain(payout: Payout) -> Text {
 
 // States every term that was used, since the contract may have left some to their defaults.
 fn describe_terms(payout: Payout) -> Text {
-  sale = payout.sales[0]
   contract = payout.contract
-  count = wording.installments(sale.installments)
-  var text = "Sale of {reais(sale.amount)} on {day(sale.date)}, in {count}\n"
-
-  leftover = Reais.units(sale.amount.units % sale.installments)
-  if leftover > 0 {
-    text += "  The leftover {reais(leftover)} goes {contract.remainder.description}.\n"
-  }
-
+  var text = describe_sales(payout)
   text += match contract.schedule {
     :days(intervals) => "  Installments are due {days(intervals.first)} after the sale, and then every {days(intervals.then)}.\n"
     :monthly => "  Installments are due monthly, on the sale's day of the month.\n"
@@ -54,19 +37,71 @@ fn describe_terms(payout: Payout) -> Text {
   text + "  Fees and discounts are rounded {contract.rounding.description}.\n"
 }
 
-fn describe_installment(installment: Installment, payout: Payout) -> Text {
-  var text = "  Installment {installment.number} of {payout.sales[0].installments}\n"
-  for note in date_notes(installment, payout.calendar) { text += "    {note}\n" }
+fn describe_sales(payout: Payout) -> Text {
+  place = payout.contract.remainder.description
+  if payout.has_ids() {
+    return "{wording.sales(payout.sales.size)}\n  Leftover centavos go {place}.\n"
+  }
 
-  text += row(payout, " ", installment.gross, "share of the sale")
-  text += row(payout, "-", installment.fee, "card fee, {percent(installment.fee_percent)}")
+  sale = payout.sales[0]
+  count = wording.installments(sale.installments)
+  text = "Sale of {reais(sale.amount)} on {day(sale.date)}, in {count}\n"
+  leftover = Reais.units(sale.amount.units % sale.installments)
+  if leftover > 0 { "{text}  The leftover {reais(leftover)} goes {place}.\n" } else { text }
+}
+
+// Returns a section for each deposit that's shown, and one for their totals.
+fn describe_deposits(payout: Payout, on: Date?) -> List<Text> {
+  by_date = payout.installments.group_by(installment => installment.paid_on)
+  totaled = match on {
+    some(date) => by_date.get(date) else return ["No deposit on {day(date)}.\n"]
+    none => payout.installments
+  }
+
+  // No amount is larger than all the sales' total, so its width lines them all up.
+  width = reais(payout.sales.sum(sale => sale.amount)).size
+  sales = Map.of(payout.sales, sale => (sale.id, sale))
+  var sections = List<Text>()
+  for deposit in payout.deposits.filter(deposit => on is none or deposit.date == on) {
+    var section = "Deposit of {reais(deposit.amount)} on {day(deposit.date)}\n"
+    for installment in by_date.get(deposit.date) else panic("a deposit has an installment") {
+      sale = sales.get(installment.sale) else panic("an installment has a sale")
+      section += describe_installment(installment, sale, payout.calendar, width)
+    }
+
+    sections.push(section)
+  }
+
+  is_whole_sale = on is none and not payout.has_ids()
+  sections.push(
+    describe_totals(totaled, if is_whole_sale { "sale" } else { "shares of sales" }, width)
+  )
+  sections
+}
+
+fn describe_installment(
+  installment: Installment,
+  sale: Sale,
+  calendar: Calendar,
+  width: Size,
+) -> Text {
+  var text = "  Installment {installment.number} of {sale.installments}"
+  if sale.id is some(id) {
+    text += " of sale {id} ({reais(sale.amount)} on {day(sale.date)})"
+  }
+
+  text += "\n"
+  for note in date_notes(installment, calendar) { text += "    {note}\n" }
+
+  text += row(width, " ", installment.gross, "share of the sale")
+  text += row(width, "-", installment.fee, "card fee, {percent(installment.fee_percent)}")
   if installment.days_early() > 0 {
     rate = "{percent(installment.discount_percent)} a month"
     basis = "{reais(installment.after_fee())} for {days(installment.days_early())}"
-    text += row(payout, "-", installment.discount, "early-payment discount, {rate} on {basis}")
+    text += row(width, "-", installment.discount, "early-payment discount, {rate} on {basis}")
   }
 
-  text + row(payout, "=", installment.net(), "net")
+  text + row(width, "=", installment.net(), "net")
 }
 
 fn date_notes(installment: Installment, calendar: Calendar) -> List<Text> {
@@ -100,22 +135,17 @@ fn why_closed(date: Date, calendar: Calendar) -> Text {
   if name.is_empty() { "holiday" } else { printf.replace_control_chars(name) }
 }
 
-fn describe_totals(payout: Payout) -> Text {
+fn describe_totals(installments: [Installment], gross_label: Str, width: Size) -> Text {
+  discounts = installments.sum(installment => installment.discount)
   "In all\n"
-    + row(payout, " ", payout.sales[0].amount, "sale")
-    + row(payout, "-", payout.installments.sum(installment => installment.fee), "card fees")
-    + row(
-      payout,
-      "-",
-      payout.installments.sum(installment => installment.discount),
-      "early-payment discounts",
-    )
-    + row(payout, "=", payout.deposits.sum(deposit => deposit.amount), "deposited")
+    + row(width, " ", installments.sum(installment => installment.gross), gross_label)
+    + row(width, "-", installments.sum(installment => installment.fee), "card fees")
+    + row(width, "-", discounts, "early-payment discounts")
+    + row(width, "=", installments.sum(installment => installment.net()), "deposited")
 }
 
-// No amount is larger than the sale, so its width lines them all up.
-fn row(payout: Payout, sign: Str, amount: Amount, label: Str) -> Text {
-  "    {sign} {reais(amount).pad_start(reais(payout.sales[0].amount).size)}  {label}\n"
+fn row(width: Size, sign: Str, amount: Amount, label: Str) -> Text {
+  "    {sign} {reais(amount).pad_start(width)}  {label}\n"
 }
 
 fn missing_years_warning(payout: Payout) -> Text {

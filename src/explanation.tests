@@ -1,7 +1,7 @@
 import ./contract { Contract, FeeBand, Intervals }
 import ./model
 import ./payout { Sale }
-import ./samples { date, early, holidays, sale, sale_with, terms }
+import ./samples { date, early, four_sales, holidays, sale, sale_with, terms }
 
 fn explained(sale: Sale) -> Text { explain(payout.rebuild(sale, terms(), holidays())) }
 
@@ -138,15 +138,22 @@ fn dated(label: Str, from: Date, to: Date) -> Phrases {
   if from == to { [label, day(to)] } else { [label, day(to), "moved from", day(from)] }
 }
 
-fn expected_terms(payout: Payout) -> List<Phrases> {
+fn expected_sales(payout: Payout) -> List<Phrases> {
   sale = payout.sales[0]
-  var lines: List<Phrases> = [["Sale", reais(sale.amount), day(sale.date), "{sale.installments}"]]
+  place = payout.contract.remainder.description
+  if sale.id is not none { return [["{payout.sales.size} sale"], ["Leftover", place]] }
 
+  var lines: List<Phrases> = [["Sale", reais(sale.amount), day(sale.date), "{sale.installments}"]]
   leftover = sale.amount.units - sale.amount.units / sale.installments * sale.installments
   if leftover > 0 {
-    lines.push(["leftover", reais(Reais.units(leftover)), payout.contract.remainder.description])
+    lines.push(["leftover", reais(Reais.units(leftover)), place])
   }
 
+  lines
+}
+
+fn expected_terms(payout: Payout) -> List<Phrases> {
+  var lines = expected_sales(payout)
   lines.push(match payout.contract.schedule {
     :days(intervals) => [days(intervals.first), "after the sale", days(intervals.then)]
     :monthly => ["monthly"]
@@ -156,9 +163,13 @@ fn expected_terms(payout: Payout) -> List<Phrases> {
   lines
 }
 
-fn expected_installment(it: Installment, count: Int) -> List<Phrases> {
+fn expected_installment(it: Installment, sale: Sale) -> List<Phrases> {
   is_early = it.paid_on < it.due_on
-  var lines: List<Phrases> = [["Installment", "{it.number} of {count}"]]
+  var lines: List<Phrases> = [["Installment", "{it.number} of {sale.installments}"]]
+  if sale.id is some(id) {
+    lines[0] += ["of sale {id} ", reais(sale.amount), day(sale.date)]
+  }
+
   lines.push(dated("Due", it.scheduled_on, it.due_on))
   if it.requested_on is some(requested) {
     lines.push(
@@ -182,23 +193,40 @@ fn expected_installment(it: Installment, count: Int) -> List<Phrases> {
   lines
 }
 
-fn expected_lines(payout: Payout) -> List<Phrases> {
-  var lines = expected_terms(payout)
-  for deposit in payout.deposits {
+fn expected_deposits(payout: Payout, on: Date?) -> List<Phrases> {
+  var lines = List<Phrases>()
+  for deposit in payout.deposits.filter(it => it.date == (on else it.date)) {
     lines.push(["Deposit", reais(deposit.amount), day(deposit.date)])
-    for it in payout.installments.filter(it => it.paid_on == deposit.date) {
-      lines += expected_installment(it, payout.sales[0].installments)
+    for sale in payout.sales {
+      for it in payout.installments.filter(
+        it => it.paid_on == deposit.date and it.sale == sale.id
+      ) {
+        lines += expected_installment(it, sale)
+      }
     }
   }
 
-  fees = payout.installments.sum(it => it.fee)
-  discounts = payout.installments.sum(it => it.discount)
+  if on is some(asked) and lines.is_empty() { return [["No deposit", day(asked)]] }
+
+  shown = payout.installments.filter(it => it.paid_on == (on else it.paid_on))
+  sold: Reais = if on is none {
+    payout.sales.sum(it => it.amount)
+  } else {
+    shown.sum(it => it.gross)
+  }
+
+  fees = shown.sum(it => it.fee)
+  discounts = shown.sum(it => it.discount)
   lines.push(["In all"])
-  lines.push([reais(payout.sales[0].amount), "sale"])
+  lines.push([reais(sold), "sale"])
   lines.push(["-", reais(fees), "card fees"])
   lines.push(["-", reais(discounts), "discounts"])
-  lines.push(["=", reais(payout.sales[0].amount - fees - discounts), "deposited"])
+  lines.push(["=", reais(sold - fees - discounts), "deposited"])
+  lines
+}
 
+fn expected_lines(payout: Payout, on: Date?) -> List<Phrases> {
+  var lines = expected_terms(payout) + expected_deposits(payout, on)
   unlisted = [2027, 2028, 2029].filter(year => {
     payout.installments.any(it => it.paid_on.year == year or it.due_on.year == year)
       and not payout.calendar.holidays.keys().any(holiday => holiday.year == year)
@@ -221,9 +249,9 @@ fn expected_lines(payout: Payout) -> List<Phrases> {
   lines
 }
 
-fn expect_own_figures(payout: Payout) {
-  lines = explain(payout).lines().filter(line => not line.is_empty()).map(line => "{line}")
-  expected = expected_lines(payout)
+fn expect_own_figures(payout: Payout, on: Date? = none) {
+  lines = explain(payout, on).lines().filter(line => not line.is_empty()).map(line => "{line}")
+  expected = expected_lines(payout, on)
   expect lines.size == expected.size
   for index, line in lines { expect says(line, expected[index]) }
 }
@@ -240,4 +268,39 @@ test "an explanation has the payout's figures for a sale of any size" (
   expect_own_figures(
     payout.rebuild(Sale { ..small.sales[0], amount }, small.contract, small.calendar)
   )
+}
+
+test "an explanation of many sales has their figures, for every day or for one" (seed: u64) {
+  bundle = model.busy_bundle(seed)
+  paid_on = bundle.deposits[Int(seed % u64(bundle.deposits.size))].date
+  for on in [none, some(paid_on), paid_on.plus_days(1)] { expect_own_figures(bundle, on) }
+}
+
+test "one day's amounts line up to the width of all the sales' total" {
+  bundle = payout.rebuild_all(four_sales(), terms(), holidays())
+  expect explain(bundle, on: date("2027-03-09")) == """
+    4 sales
+      Leftover centavos go on the first installment.
+      Installments are due 30 days after the sale, and then every 30 days.
+      Fees and discounts are rounded to the nearest centavo, with halves going up.
+
+    Deposit of R$ 48,50 on Tue 2027-03-09
+      Installment 2 of 2 of sale C-9 (R$ 99,99 on Fri 2027-01-08)
+        Due on Tue 2027-03-09.
+             R$ 49,99  share of the sale
+        -     R$ 1,49  card fee, 2,99%
+        =    R$ 48,50  net
+
+    In all
+             R$ 49,99  shares of sales
+        -     R$ 1,49  card fees
+        -     R$ 0,00  early-payment discounts
+        =    R$ 48,50  deposited
+
+    """
+}
+
+test "a list of one sale is explained as a longer one is" {
+  text = explain(payout.rebuild_all([four_sales()[0]], terms(), holidays()))
+  expect text.starts_with("1 sale\n  Leftover centavos go") and text.contains("of sale B2 (")
 }

@@ -74,6 +74,9 @@ pub type Payout {
   pub readonly deposits: List<Deposit>,          // In order of their dates.
 }
 
+// This is false only for a single sale that's checked on its own.
+pub fn Payout.has_ids(self) -> Bool { @sales.any(sale => sale.id is not none) }
+
 pub type Problem =
   | no_fee_band(installments: Count)
   | past_calendar

@@ -14,6 +14,8 @@ pub fn days(count: Int) -> Text { counted(count, "day") }
 
 pub fn installments(count: Int) -> Text { counted(count, "installment") }
 
+pub fn sales(count: Int) -> Text { counted(count, "sale") }
+
 // `with_noun` would write "1,069 days", which a Brazilian reads as about one.
 fn counted(count: Int, noun: Str) -> Text {
   if count == 1 { "1 {noun}" } else { "{count} {noun}s" }
