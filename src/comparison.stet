@@ -269,7 +269,7 @@ pub spec fn gives_figure(payout: Payout, record: Record) -> Bool {
 
 spec fn line_gives_figure(ours: Installment, line: Line) -> Bool {
   ignored_rate = if ours.days_early() <= 0 { line.discount_percent } else { none }
-  line != Line { number: line.number, discount_percent: ignored_rate }
+  line != Line { sale: line.sale, number: line.number, discount_percent: ignored_rate }
 }
 
 spec fn lists_each_once(lines: [Line], count: Int) -> Bool {

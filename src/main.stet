@@ -144,6 +144,7 @@ fn main() -> u8 {
     return match e {
       BadFile(file) => report_error(2, file.message)
       payout.Problem(problem) => report_error(2, "{problem}")
+      verdict.WrongForm(reason) => report_error(2, "--record: {reason}")
       verdict.NothingToCompare(reason) => report_error(2, "--record: {reason}")
     }
   }

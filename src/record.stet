@@ -5,12 +5,14 @@ import json { Json }
 import time { Date }
 import ./deposits { Deposit }
 import ./money { Amount, Percent }
+import ./payout { SaleId }
 import ./split { Count }
 
 const digits = ascii_set("0123456789")
 
 // The bank's figures for one installment. Those that it didn't record are left out.
 pub data Line {
+  sale: SaleId? = none,  // Given if, and only if, the sales have ids.
   number: Count,
   gross: Amount? = none,
   fee_percent: Percent? = none,
@@ -43,7 +45,8 @@ pub data Record {
 pub Record is Json
 
 fn has_figure(installments: List<Line>?) -> Bool {
-  installments is some(lines) and lines.any(line => line != Line { number: line.number })
+  installments is some(lines)
+    and lines.any(line => line != Line { sale: line.sale, number: line.number })
 }
 
 fn are_all_within(deposits: Deposits?, from: Date?, through: Date?) -> Bool {
@@ -63,7 +66,17 @@ pub fn parse(text: Str) -> Record fails json.Error {
   document = json.parse_with(text, json.Options { allow_duplicates: true })
   refuse_thousands(document.at("installments"), ["gross", "fee", "discount", "net"])
   refuse_thousands(document.at("deposits"), ["amount"])
+  refuse_null_sales(document.at("installments"))
   json.decode_strict<Record>(text)
+}
+
+// Once it's decoded, a null would pass for a single sale's line, which can't have the name at all.
+fn refuse_null_sales(list: json.Node) {
+  :list(items) = list.value() else return
+  for item in items {
+    sale = item.at("sale")
+    if sale.value() is :null { fail sale.error("can't be null") }
+  }
 }
 
 // 1.250 is over a thousand reais to a Brazilian. Once it's decoded, it can't be told from 1.25.

@@ -117,3 +117,14 @@ test "deposits that are too large to add up are refused" {
   huge = record_text.replace("620.12", "92233720368547758.07")
   expect refusal(huge) == `"deposits": add up to too much`
 }
+
+test "a sale is named by its id, as text" {
+  named = `{"installments": [{"sale": ID, "number": 1, "fee": 1}]}`
+  expect parse(named.replace("ID", `"17"`)).installments == [Line { sale: "17", number: 1, fee: 1 }]
+  expect refusal(named.replace("ID", each("17", "null", `""`, `"A 17"`, `"\u001b[J"`)))
+    .starts_with(`"installments[0].sale": `)
+}
+
+test "a sale's id isn't a figure" {
+  expect refusal(`{"installments": [{"sale": "A17", "number": 1}]}`).contains("has no figure")
+}

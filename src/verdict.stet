@@ -17,7 +17,20 @@ pub NothingToCompare is Shown {
   }
 }
 
-pub fn of(payout: Payout, record: Record) -> Verdict fails NothingToCompare {
+// The record is of a single sale and the payout is of many, or the other way around. The index is
+// that of the first such line in the record's installments.
+pub type WrongForm = sale_needed(index: Size) | sale_unexpected(index: Size)
+
+pub WrongForm is Shown {
+  fn text(self) -> Text {
+    match self {
+      :sale_needed(index) => "\"installments[{index}].sale\": is needed with a list of sales"
+      :sale_unexpected(index) => "\"installments[{index}].sale\": is only for a list of sales"
+    }
+  }
+}
+
+pub fn of(payout: Payout, record: Record) -> Verdict fails NothingToCompare | WrongForm {
   claim if succeeds {
     result.difference == comparison.first_difference(payout, record)
   }
@@ -37,11 +50,19 @@ pub fn of(payout: Payout, record: Record) -> Verdict fails NothingToCompare {
   // They're never told so of a record that gave nothing to compare.
   claim if succeeds and result.difference is none { comparison.gives_figure(payout, record) }
 
+  // A record is refused unless its installments name their sales just if the payout's do.
+  claim (fails WrongForm(_))
+    == (record.installments is some(lines) and any line in lines {
+      (line.sale is not none) != payout.sales.any(sale => sale.id is not none)
+    })
+
   // Any other record gets its verdict.
-  claim if fails {
+  claim if fails NothingToCompare(_) {
     not comparison.gives_figure(payout, record)
       and comparison.first_difference(payout, record) is none
   }
+
+  if wrong_form(payout, record) is some(wrong) { fail wrong }
 
   difference = comparison.first_difference(payout, record)
   if difference is none and not comparison.has_figure_to_compare(payout, record) {
@@ -63,6 +84,12 @@ pub fn of(payout: Payout, record: Record) -> Verdict fails NothingToCompare {
   }
 
   Verdict { difference, text }
+}
+
+fn wrong_form(payout: Payout, record: Record) -> WrongForm? {
+  has_ids = payout.has_ids()
+  index = try (try record.installments).find_where(line => (line.sale is not none) != has_ids)
+  if has_ids { :sale_needed(index) } else { :sale_unexpected(index) }
 }
 
 fn describe(difference: Difference, payout: Payout) -> Text {

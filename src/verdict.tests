@@ -1,6 +1,6 @@
 import ./bank
 import ./model
-import ./samples { early, holidays, record_text, sale_with, terms }
+import ./samples { early, four_sales, holidays, record_text, sale_with, terms }
 
 // The verdict's lines, without its heading or their indents.
 fn lines_for(text: Str) -> List<Text> {
@@ -79,6 +79,17 @@ test "an early-payment rate is a figure to compare only on an early installment"
   expect lines_for(on_time) fails NothingToCompare {}
   expect lines_for(on_time.replace(`, {"number": 3}`, ""))[0]
     == "First difference: the entry for installment 3"
+}
+
+fn bundle_lines_for(text: Str) -> List<Text> {
+  bundle = payout.rebuild_all(four_sales(), terms(), holidays())
+  of(bundle, record.parse(text)).text.lines()[1..].map(line => "{line.trim()}")
+}
+
+test "installments name their sales if there are many, and otherwise can't" {
+  mixed = `{"installments": [{"number": 1, "fee": 1}, {"sale": "A17", "number": 2}]}`
+  expect lines_for(mixed) fails WrongForm(:sale_unexpected(1))
+  expect bundle_lines_for(mixed) fails WrongForm(:sale_needed(0))
 }
 
 test "a verdict has the bank's mistake, if it made one, and the true shortfall" (seed: u64) {
