@@ -29,14 +29,15 @@ pub RefusedSale is Shown {
 
 pub fn rebuild_all(sales: Sales, contract: Contract, calendar: Calendar) -> Payout
     fails RefusedSale {
-  var installments = List<Installment>()
+  var installments = List<Installment>(), starts = Map<SaleId?, Size>()
   for sale in sales {
     own = installments_of(sale, contract, calendar) catch problem {
       fail RefusedSale { id: sale.id else panic("each of the Sales has an id"), problem }
     }
 
+    starts[sale.id] = installments.size
     installments.append(own)
   }
 
-  Payout { sales, contract, calendar, deposits: deposits_of(installments), installments }
+  Payout { sales, contract, calendar, deposits: deposits_of(installments), installments, starts }
 }

@@ -4,7 +4,7 @@ pub module
 import time { Date }
 import ./deposits { Deposit }
 import ./money { Amount, Percent, Reais }
-import ./payout { Installment, Payout }
+import ./payout { Installment, Payout, SaleId }
 import ./record { Line, Record }
 import ./split { Count }
 
@@ -57,29 +57,33 @@ internal fn recorded_figure(line: Line, step: Step) -> Figure? {
   }
 }
 
-pub data WrongFigure { step: Step, number: Count, rebuilt: Figure, recorded: Figure }
+// An installment that's missing, repeated or not in the payout, and how often the record lists it.
+pub data WrongListing { sale: SaleId? = none, number: Count, times: Size }
+
+pub data WrongFigure {
+  step: Step,
+  sale: SaleId? = none,
+  number: Count,
+  rebuilt: Figure,
+  recorded: Figure,
+}
 
 // An amount is 0 if that side has no deposit on the day.
 pub data WrongDeposit { date: Date, rebuilt: Amount, recorded: Amount }
 
 // These come in the order in which they're looked for.
-pub type Difference =
-  | listing(number: Count, times: Size)  // An installment is missing, repeated or not in the sale.
-  | figure(WrongFigure)
-  | deposit(WrongDeposit)
+pub type Difference = listing(WrongListing) | figure(WrongFigure) | deposit(WrongDeposit)
 
 // Each step is checked on every installment before the next step is checked on any, so that a cause
 // is found before its effects.
 pub fn first_difference(payout: Payout, record: Record) -> Difference? {
-  spec installments = payout.installments
-
   // The record gets past a stage only if all of that stage agrees.
-  claim if record.installments is some(lines) and result is not some(:listing(_, _)) {
-    lists_each_once(lines, installments.size)
+  claim if record.installments is some(lines) and result is not some(:listing(_)) {
+    lists_each_once(payout, record, lines)
   }
 
   claim if record.installments is some(lines) and result is none | some(:deposit(_)) {
-    every step: Step { all_agree(installments, lines, step) }
+    every step: Step { all_agree(payout, lines, step) }
   }
 
   claim if record.deposits is some(recorded) and result is none {
@@ -89,14 +93,14 @@ pub fn first_difference(payout: Payout, record: Record) -> Difference? {
   }
 
   // A difference that's named is real, and is the first of its stage.
-  claim if result is some(:listing(number, times)) {
+  claim if result is some(:listing(wrong)) {
     record.installments is some(lines)
-      and not lists_each_once(lines, installments.size)
-      and is_first_listing(number, times, lines, installments.size)
+      and not lists_each_once(payout, record, lines)
+      and is_first_listing(wrong, payout, record, lines)
   }
 
   claim if result is some(:figure(wrong)) {
-    record.installments is some(lines) and is_first_figure(wrong, installments, lines)
+    record.installments is some(lines) and is_first_figure(wrong, payout, lines)
   }
 
   claim if result is some(:deposit(wrong)) {
@@ -112,15 +116,12 @@ pub fn first_difference(payout: Payout, record: Record) -> Difference? {
 
   // The two figures that are shown differ, and each is its own side's.
   claim if result is some(:figure(wrong)) {
-    record.installments is some(lines) and shows_both_sides(wrong, installments, lines)
+    record.installments is some(lines) and shows_both_sides(wrong, payout, lines)
   }
 
   if record.installments is some(lines) {
-    if wrong_listing(payout.installments.size, lines) is some((number, times)) {
-      return :listing(number, times)
-    }
-
-    if wrong_figure(payout.installments, lines) is some(wrong) { return :figure(wrong) }
+    if wrong_listing(payout, record, lines) is some(wrong) { return :listing(wrong) }
+    if wrong_figure(payout, lines) is some(wrong) { return :figure(wrong) }
   }
 
   recorded = try record.deposits
@@ -134,7 +135,8 @@ pub fn has_figure_to_compare(payout: Payout, record: Record) -> Bool {
   if record.deposits is not none { return true }
 
   record.installments is some(lines) and lines.any(line => {
-    payout.installments.get(line.number - 1) is some(ours) and shares_step(ours, line)
+    payout.position(line.sale, line.number) is some(at)
+      and shares_step(payout.installments[at], line)
   })
 }
 
@@ -169,39 +171,96 @@ fn deposits_reached(payout: Payout, record: Record) -> List<Deposit> {
   payout.deposits.filter(deposit => record.reaches(deposit.date))
 }
 
-fn wrong_listing(count: Size, lines: [Line]) -> (Count, Size)? {
-  claim (result is none) == lists_each_once(lines, count)
-  claim if result is some((number, times)) { is_first_listing(number, times, lines, count) }
+fn wrong_listing(payout: Payout, record: Record, lines: [Line]) -> WrongListing? {
+  claim (result is none) == lists_each_once(payout, record, lines)
+  claim if result is some(wrong) { is_first_listing(wrong, payout, record, lines) }
 
-  if lines.map(line => line.number).filter(number => number > count).min() is some(extra) {
-    return (extra, lines.count(line => line.number == extra))
-  }
+  if extra_listing(payout, lines) is some(extra) { return extra }
 
-  var times = List<Size>.filled(count, 0)
-  for at, line in lines {
-    invariant every i in 0..count {
-      times[i] == lines[..at].count(other => other.number == i + 1)
+  times = times_listed(payout, lines)
+  for at, ours in payout.installments {
+    if times[at] > 1 or (times[at] == 0 and not may_leave_out(record, ours)) {
+      return WrongListing { sale: ours.sale, number: ours.number, times: times[at] }
     }
-
-    times[line.number - 1] += 1
   }
 
-  index = try times.find_where(listed => listed != 1)
-  (index + 1, times[index])
+  none
 }
 
-fn wrong_figure(installments: [Installment], lines: [Line]) -> WrongFigure? {
-  require every line in lines { line.number <= installments.size }
-  claim if result is none {
-    every step: Step { all_agree(installments, lines, step) }
+// A single sale's list has to be complete, whatever the period.
+fn may_leave_out(record: Record, ours: Installment) -> Bool {
+  ours.sale is not none and not record.reaches(ours.paid_on)
+}
+
+// Counts the installments that the record's lines may leave out, and do.
+internal fn count_left_out(payout: Payout, record: Record, lines: [Line]) -> Int {
+  var count = 0
+  for at, times in times_listed(payout, lines) {
+    if times == 0 and may_leave_out(record, payout.installments[at]) { count += 1 }
   }
 
-  claim if result is some(wrong) { is_first_figure(wrong, installments, lines) }
-  claim if result is some(wrong) { shows_both_sides(wrong, installments, lines) }
+  count
+}
+
+// Finds the first entry for an installment that the payout doesn't have.
+fn extra_listing(payout: Payout, lines: [Line]) -> WrongListing? {
+  claim (result is none) == has_no_extra(payout, lines)
+  claim if result is some(wrong) {
+    wrong.times == count_of(lines, wrong.sale, wrong.number)
+      and is_first_extra(wrong, payout, lines)
+  }
+
+  extras = lines.filter(line => payout.position(line.sale, line.number) is none)
+  first = try extras.min_by(line => {
+    (payout.position(line.sale, 1) else -1, line.sale else "", line.number)
+  })
+
+  times = lines.count(line => line.sale == first.sale and line.number == first.number)
+  WrongListing { sale: first.sale, number: first.number, times }
+}
+
+// How often the lines list each of the payout's installments.
+fn times_listed(payout: Payout, lines: [Line]) -> List<Size> {
+  claim result.size == payout.installments.size
+  claim every at, ours in payout.installments {
+    result[at] == count_of(lines, ours.sale, ours.number)
+  }
+
+  var times = List<Size>.filled(payout.installments.size, 0)
+  for done, line in lines {
+    invariant every at, ours in payout.installments {
+      times[at] == count_of(lines[..done], ours.sale, ours.number)
+    }
+
+    if payout.position(line.sale, line.number) is some(at) { times[at] += 1 }
+  }
+
+  times
+}
+
+fn wrong_figure(payout: Payout, lines: [Line]) -> WrongFigure? {
+  proved require has_no_extra(payout, lines)
+  claim if result is none {
+    every step: Step { all_agree(payout, lines, step) }
+  }
+
+  claim if result is some(wrong) { is_first_figure(wrong, payout, lines) }
+  claim if result is some(wrong) { shows_both_sides(wrong, payout, lines) }
 
   for step in Step.all {
-    wrong = lines.filter_map(line => compare(installments[line.number - 1], line, step))
-    if wrong.min_by(figure => figure.number) is some(first) { return first }
+    wrong = lines.filter_map(line => {
+      compare(
+        payout.installments[payout.position(line.sale, line.number) else panic("no line is extra")],
+        line,
+        step,
+      )
+    })
+
+    first = wrong.min_by(figure => {
+      payout.position(figure.sale, figure.number) else panic("no line is extra")
+    })
+
+    if first is some(found) { return found }
   }
 
   none
@@ -216,7 +275,7 @@ fn compare(installment: Installment, line: Line, step: Step) -> WrongFigure? {
   if rebuilt == recorded {
     none
   } else {
-    WrongFigure { step, number: line.number, rebuilt, recorded }
+    WrongFigure { step, sale: line.sale, number: line.number, rebuilt, recorded }
   }
 }
 
@@ -263,7 +322,7 @@ pub spec fn gives_figure(payout: Payout, record: Record) -> Bool {
   if record.deposits is not none { return true }
 
   record.installments is some(lines) and any line in lines {
-    payout.installments.get(line.number - 1) is some(ours) and line_gives_figure(ours, line)
+    any ours in payout.installments { is_for(line, ours) and line_gives_figure(ours, line) }
   }
 }
 
@@ -272,22 +331,64 @@ spec fn line_gives_figure(ours: Installment, line: Line) -> Bool {
   line != Line { sale: line.sale, number: line.number, discount_percent: ignored_rate }
 }
 
-spec fn lists_each_once(lines: [Line], count: Int) -> Bool {
-  (every line in lines { line.number <= count })
-    and every i in 0..count { lines.count(line => line.number == i + 1) == 1 }
+spec fn is_for(line: Line, ours: Installment) -> Bool {
+  line.sale == ours.sale and line.number == ours.number
 }
 
-// An installment that the sale doesn't have is named before one that's missing or repeated. Of
-// either kind the lowest is named, so the order of the lines plays no part.
-spec fn is_first_listing(number: Int, times: Int, lines: [Line], count: Int) -> Bool {
-  times == lines.count(line => line.number == number)
-    and if number > count {
-      times > 0 and every line in lines { line.number <= count or line.number >= number }
-    } else {
-      times != 1
-        and (every line in lines { line.number <= count })
-        and every i in 0..number - 1 { lines.count(line => line.number == i + 1) == 1 }
+spec fn count_of(lines: [Line], sale: SaleId?, number: Int) -> Int {
+  lines.count(line => line.sale == sale and line.number == number)
+}
+
+// The claims of `Payout.position` say exactly what it returns.
+spec fn has_no_extra(payout: Payout, lines: [Line]) -> Bool {
+  every line in lines { payout.position(line.sale, line.number) is not none }
+}
+
+// Of many sales, an installment that's paid outside the statement may be left out.
+spec fn is_listed_once(ours: Installment, record: Record, lines: [Line]) -> Bool {
+  times = count_of(lines, ours.sale, ours.number)
+  times == 1
+    or (times == 0 and ours.sale is not none and is_outside_statement(ours.paid_on, record))
+}
+
+spec fn lists_each_once(payout: Payout, record: Record, lines: [Line]) -> Bool {
+  has_no_extra(payout, lines)
+    and every ours in payout.installments { is_listed_once(ours, record, lines) }
+}
+
+// An installment that the payout doesn't have is named before one that's missing or repeated. The
+// order of the lines plays no part.
+spec fn is_first_listing(
+  wrong: WrongListing,
+  payout: Payout,
+  record: Record,
+  lines: [Line],
+) -> Bool {
+  wrong.times == count_of(lines, wrong.sale, wrong.number)
+    and match payout.position(wrong.sale, wrong.number) {
+      none => is_first_extra(wrong, payout, lines)
+      some(at) => has_no_extra(payout, lines)
+        and not is_listed_once(payout.installments[at], record, lines)
+        and every earlier in 0..at { is_listed_once(payout.installments[earlier], record, lines) }
     }
+}
+
+spec fn is_first_extra(wrong: WrongListing, payout: Payout, lines: [Line]) -> Bool {
+  wrong.times > 0 and payout.position(wrong.sale, wrong.number) is none and every line in lines {
+    payout.position(line.sale, line.number) is not none or not is_named_before(line, wrong, payout)
+  }
+}
+
+// Unknown sales come first, by id, and then the payout's own, in its order. Then it's by number.
+spec fn is_named_before(line: Line, wrong: WrongListing, payout: Payout) -> Bool {
+  if line.sale == wrong.sale { return line.number < wrong.number }
+
+  match (payout.position(line.sale, 1), payout.position(wrong.sale, 1)) {
+    (none, none) => (line.sale else "") < (wrong.sale else "")
+    (none, some(_)) => true
+    (some(_), none) => false
+    (some(start), some(other)) => start < other
+  }
 }
 
 // This reads the fields for itself, so that a slip in `rebuilt_figure` or `recorded_figure` can't
@@ -308,23 +409,26 @@ spec fn agrees(ours: Installment, line: Line, step: Step) -> Bool {
   }
 }
 
-spec fn line_agrees(installments: [Installment], line: Line, step: Step) -> Bool {
-  line.number <= installments.size and agrees(installments[line.number - 1], line, step)
+spec fn line_agrees(payout: Payout, line: Line, step: Step) -> Bool {
+  payout.position(line.sale, line.number) is some(at)
+    and agrees(payout.installments[at], line, step)
 }
 
-spec fn all_agree(installments: [Installment], lines: [Line], step: Step) -> Bool {
-  every line in lines { line_agrees(installments, line, step) }
+spec fn all_agree(payout: Payout, lines: [Line], step: Step) -> Bool {
+  every line in lines { line_agrees(payout, line, step) }
 }
 
-spec fn is_first_figure(wrong: WrongFigure, installments: [Installment], lines: [Line]) -> Bool {
+spec fn is_first_figure(wrong: WrongFigure, payout: Payout, lines: [Line]) -> Bool {
+  named = payout.position(wrong.sale, wrong.number) else return false
   (any line in lines {
-    line.number == wrong.number and not line_agrees(installments, line, wrong.step)
+    payout.position(line.sale, line.number) == named and not line_agrees(payout, line, wrong.step)
   })
     and (every line in lines {
-      line.number >= wrong.number or line_agrees(installments, line, wrong.step)
+      (payout.position(line.sale, line.number) is some(at) and at >= named)
+        or line_agrees(payout, line, wrong.step)
     })
     and every step: Step {
-      Int(step) >= Int(wrong.step) or all_agree(installments, lines, step)
+      Int(step) >= Int(wrong.step) or all_agree(payout, lines, step)
     }
 }
 
@@ -345,10 +449,11 @@ spec fn has_figures_of(wrong: WrongFigure, ours: Installment, line: Line) -> Boo
   }
 }
 
-spec fn shows_both_sides(wrong: WrongFigure, installments: [Installment], lines: [Line]) -> Bool {
-  wrong.rebuilt != wrong.recorded and wrong.number <= installments.size and any line in lines {
-    line.number == wrong.number and has_figures_of(wrong, installments[wrong.number - 1], line)
-  }
+spec fn shows_both_sides(wrong: WrongFigure, payout: Payout, lines: [Line]) -> Bool {
+  at = payout.position(wrong.sale, wrong.number) else return false
+  ours = payout.installments[at]
+  wrong.rebuilt != wrong.recorded
+    and any line in lines { is_for(line, ours) and has_figures_of(wrong, ours, line) }
 }
 
 spec fn is_first_deposit(wrong: WrongDeposit, rebuilt: [Deposit], recorded: [Deposit]) -> Bool {

@@ -1,4 +1,4 @@
-import ./samples { date, deposit, early, holidays, record_text, sale_with, terms }
+import ./samples { date, deposit, early, four_sales, holidays, record_text, sale_with, terms }
 
 fn compared(record: Record) -> Difference? {
   first_difference(
@@ -55,6 +55,10 @@ test "a rate that's noted on an installment paid on time isn't a difference" {
   expect with_mistakes([(`"discount_percent": 0`, `"discount_percent": 1.99`)]) is none
 }
 
+fn mislisted(sale: SaleId?, number: Count, times: Size) -> Difference {
+  :listing(WrongListing { sale, number, times })
+}
+
 fn listed(numbers: [Count]) -> Difference? {
   compared(Record {
     ..record.parse(record_text),
@@ -64,15 +68,15 @@ fn listed(numbers: [Count]) -> Difference? {
 
 test "each installment has to be listed once, in any order" {
   expect listed([3, 1, 2]) is none
-  expect listed([]) == :listing(1, 0)
-  expect listed([1, 3]) == :listing(2, 0)
-  expect listed([1, 2, 2, 3]) == :listing(2, 2)
-  expect listed([1, 2, 3, 4]) == :listing(4, 1)
+  expect listed([]) == mislisted(none, 1, 0)
+  expect listed([1, 3]) == mislisted(none, 2, 0)
+  expect listed([1, 2, 2, 3]) == mislisted(none, 2, 2)
+  expect listed([1, 2, 3, 4]) == mislisted(none, 4, 1)
 }
 
 test "of two installments that the sale doesn't have, the lower number is named" {
-  expect listed([1, 2, 3, 4, 5]) == :listing(4, 1)
-  expect listed([5, 4, 3, 2, 1]) == :listing(4, 1)
+  expect listed([1, 2, 3, 4, 5]) == mislisted(none, 4, 1)
+  expect listed([5, 4, 3, 2, 1]) == mislisted(none, 4, 1)
 }
 
 test "of two installments that differ at one step, the lower number is named" {
@@ -118,7 +122,7 @@ test "a deposit isn't missing from a statement that starts after it" {
 test "a single sale's list has to be complete, whatever the period" {
   lines: List<Line> = [Line { number: 1, fee: 9.97 }]
   expect compared(Record { installments: lines, deposits_from: date("2027-02-10") })
-    == :listing(2, 0)
+    == mislisted(none, 2, 0)
 }
 
 test "the shortfall counts only the deposits that a statement reaches" {
@@ -127,4 +131,55 @@ test "the shortfall counts only the deposits that a statement reaches" {
   expect shortfall(rebuilt, statement) == 322.49
   expect shortfall(rebuilt, Record { ..statement, deposits_through: date("2027-02-09") }) == -0.88
   expect shortfall(rebuilt, Record { installments: [Line { number: 1, fee: 9.97 }] }) is none
+}
+
+fn entry(sale: SaleId, number: Count) -> Line { Line { sale, number } }
+
+// The installments of `four_sales` that are paid on 2027-02-10.
+fn shared_day() -> List<Line> {
+  [entry("C-9", 1), entry("B3", 1), entry("A17", 3), entry("A17", 1), entry("B2", 1)]
+}
+
+// Compares a statement for that day alone, which has the right deposit.
+fn compared_on_shared_day(lines: List<Line>) -> Difference? {
+  first_difference(payout.rebuild_all(four_sales(), terms(), holidays()), Record {
+    installments: lines,
+    deposits: [deposit("2027-02-10", 1171.26)],
+    deposits_from: date("2027-02-10"),
+    deposits_through: date("2027-02-10"),
+  })
+}
+
+test "a list for many sales needs only the period's installments" {
+  expect compared_on_shared_day(shared_day()) is none
+  expect compared_on_shared_day(shared_day()[1..]) == mislisted("C-9", 1, 0)
+  expect compared_on_shared_day([]) == mislisted("B2", 1, 0)
+}
+
+test "an installment outside the period is compared if it's listed, and can't be repeated" {
+  outside = entry("A17", 2)
+  expect compared_on_shared_day(shared_day() + [outside]) is none
+  expect compared_on_shared_day(shared_day() + [outside, outside]) == mislisted("A17", 2, 2)
+  expect step_of(compared_on_shared_day(shared_day() + [Line { ..outside, fee: 1 }]))
+    == (Step.fee, 2)
+}
+
+test "wrong entries are named by their kind, their sale and then their number" {
+  unknown = [entry("10", 2), entry("10", 11), entry("9", 1), entry("Z", 1), entry("a17", 1)]
+  too_high = [entry("B2", 5), entry("B2", 6), entry("A17", 4)]
+  repeated = [entry("B2", 1), entry("A17", 1), entry("A17", 3), entry("B3", 1)]
+  wrong = (unknown[..] + too_high + repeated)[each(0..12)..]
+  lines = shared_day()[1..] + wrong
+  expect compared_on_shared_day(each(lines, lines.reversed())) is some(:listing(first))
+    and (first.sale, first.number) == (wrong[0].sale, wrong[0].number)
+}
+
+test "an earlier step comes before an earlier sale, and that before a lower number" {
+  var lines = shared_day()
+  lines[4].net = 1
+  for at in 0..lines.size {
+    lines[at].fee = 1
+    expect compared_on_shared_day(lines) is some(:figure(first))
+      and (first.step, first.sale, first.number) == (Step.fee, lines[at].sale, lines[at].number)
+  }
 }

@@ -72,6 +72,28 @@ pub type Payout {
   pub readonly calendar: Calendar,
   pub readonly installments: List<Installment>,  // In order of their sales, and then by number.
   pub readonly deposits: List<Deposit>,          // In order of their dates.
+  starts: Map<SaleId?, Size>,                    // Where each sale's installments start.
+}
+  claim are_indexed(@installments, @starts)
+
+spec fn are_indexed(installments: [Installment], starts: Map<SaleId?, Size>) -> Bool {
+  every at, installment in installments {
+    starts.get(installment.sale) is some(start) and start + installment.number - 1 == at
+  }
+}
+
+// Finds an installment in `installments`. No two have the same sale and number.
+pub fn Payout.position(self, sale: SaleId?, number: Count) -> Size? {
+  claim if result is some(at) { at < @installments.size }
+  claim every at, installment in @installments {
+    (result == at) == (installment.sale == sale and installment.number == number)
+  }
+
+  start = try @starts.get(sale)
+  if number > @installments.size - start { return none }
+
+  at = start + number - 1
+  if @installments[at].sale == sale and @installments[at].number == number { at } else { none }
 }
 
 // This is false only for a single sale that's checked on its own.
@@ -151,7 +173,16 @@ pub fn rebuild(sale: Sale, contract: Contract, calendar: Calendar) -> Payout fai
   }
 
   installments = installments_of(sale, contract, calendar)
-  Payout { sales: [sale], contract, calendar, deposits: deposits_of(installments), installments }
+  var starts = Map<SaleId?, Size>()
+  starts[sale.id] = 0
+  Payout {
+    sales: [sale],
+    contract,
+    calendar,
+    deposits: deposits_of(installments),
+    installments,
+    starts,
+  }
 }
 
 fn deposits_of(installments: [Installment]) -> List<Deposit> {

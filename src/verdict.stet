@@ -2,7 +2,7 @@
 pub module
 
 import ./comparison { Difference, Figure, Step }
-import ./payout { Payout }
+import ./payout { Payout, SaleId }
 import ./record { Record }
 import ./wording { day, days, percent, reais }
 
@@ -94,12 +94,13 @@ fn wrong_form(payout: Payout, record: Record) -> WrongForm? {
 
 fn describe(difference: Difference, payout: Payout) -> Text {
   (subject, rebuilt, recorded) = match difference {
-    :listing(number, times) => {
-      expected = if number <= payout.installments.size { 1 } else { 0 }
-      ("the entry for installment {number}", describe_listing(expected), describe_listing(times))
-    }
+    :listing(wrong) => (
+      "the entry for {describe_installment(wrong.sale, wrong.number)}",
+      describe_listing(if payout.position(wrong.sale, wrong.number) is none { 0 } else { 1 }),
+      describe_listing(wrong.times),
+    )
     :figure(wrong) => (
-      "the {wrong.step.title} of installment {wrong.number}",
+      "the {wrong.step.title} of {describe_installment(wrong.sale, wrong.number)}",
       describe_figure(wrong.rebuilt),
       describe_figure(wrong.recorded),
     )
@@ -108,6 +109,10 @@ fn describe(difference: Difference, payout: Payout) -> Text {
   }
 
   "  First difference: {subject}\n    Rebuilt:  {rebuilt}\n    Recorded: {recorded}\n"
+}
+
+fn describe_installment(sale: SaleId?, number: Int) -> Text {
+  if sale is some(id) { "installment {number} of sale {id}" } else { "installment {number}" }
 }
 
 table describe_listing(times: Int) -> Text {
@@ -155,6 +160,11 @@ fn left_out(payout: Payout, record: Record) -> List<Text> {
           }
         )
       }
+    }
+
+    unlisted = comparison.count_left_out(payout, record, lines)
+    if unlisted > 0 {
+      gaps.push("{wording.installments(unlisted)} outside the statement")
     }
   } else {
     gaps.push("installments")

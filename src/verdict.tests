@@ -92,6 +92,13 @@ test "installments name their sales if there are many, and otherwise can't" {
   expect bundle_lines_for(mixed) fails WrongForm(:sale_needed(0))
 }
 
+test "a record of many sales that has only ignored rates is refused" {
+  only = `{"deposits_from": "2027-03-01", "installments": [{"sale": "C-9", "number": 2, FIGURE}]}`
+  expect bundle_lines_for(only.replace("FIGURE", `"discount_percent": 5`)) fails NothingToCompare {}
+  expect bundle_lines_for(only.replace("FIGURE", `"discount": 0`))[0]
+    == "Every figure in the record agrees."
+}
+
 test "a verdict has the bank's mistake, if it made one, and the true shortfall" (seed: u64) {
   rebuilt = model.rebuilt(model.busy_case(seed))
   books = bank.keep_books(rebuilt, seed)
