@@ -9,26 +9,34 @@ import ./record { Line, Record }
 import ./wording { day, days, percent, reais }
 
 pub data Mistake { subject: Text, rebuilt: Text, recorded: Text }
-pub data Books { record: Record, mistake: Mistake? }
+pub data Books { record: Record, mistake: Mistake?, unchecked_count: Int }
 
 pub fn keep_books(payout: Payout, seed: u64) -> Books {
   var rng = random.stream(seed, 1)
   var lines = payout.installments.map(it => correct_line(it))
 
   (from, through) = period(payout, edit rng)
-  var credits = payout.installments
-    .filter(it => (from else it.paid_on) <= it.paid_on <= (through else it.paid_on))
-    .map(it => Deposit { date: it.paid_on, amount: it.net() })
+  within = payout.installments.filter(
+    it => (from else it.paid_on) <= it.paid_on <= (through else it.paid_on)
+  )
+  var credits = within.map(it => Deposit { date: it.paid_on, amount: it.net() })
+
+  // Of many sales, some of the installments outside the period are left out.
+  optional = payout.installments
+    .filter(it => it.sale is not none and not within.has(it))
+    .map(it => correct_line(it))
+  lines.retain(line => not optional.has(line) or rng.chance(0.5))
 
   mistake = match rng.below(4) {
     0 => none
-    1 => mislist(edit lines, edit rng)
+    1 => mislist(edit lines, optional, edit rng)
     2 => miscalculate(edit lines, edit rng)
     else => mispay(edit credits, edit rng)
   }
 
   rng.shuffle(edit lines)
   rng.shuffle(edit credits)
+  unchecked_count = optional.count(it => not lines.any(line => name_of(line) == name_of(it)))
   Books {
     record: Record {
       installments: lines,
@@ -37,6 +45,7 @@ pub fn keep_books(payout: Payout, seed: u64) -> Books {
       deposits_through: through,
     },
     mistake,
+    unchecked_count,
   }
 }
 
@@ -54,6 +63,7 @@ fn shifted(date: Date, by: Int) -> Date { date.plus_days(by) else panic("sales s
 
 fn correct_line(it: Installment) -> Line {
   Line {
+    sale: it.sale,
     number: it.number,
     gross: it.gross,
     fee_percent: it.fee_percent,
@@ -67,27 +77,40 @@ fn correct_line(it: Installment) -> Line {
   }
 }
 
+fn name_of(line: Line) -> Text {
+  "installment {line.number}{line.sale.map(id => " of sale {id}") else ""}"
+}
+
 // Drops an installment, repeats one, or adds one that the sale doesn't have.
-fn mislist(edit lines: List<Line>, edit rng: Rng) -> Mistake? {
-  count = lines.size
-  index = rng.below(count)
-  (number, rebuilt, recorded) = match rng.below(3) {
-    0 => (lines.remove(index).number, "listed once", "not listed")
+fn mislist(edit lines: List<Line>, optional: [Line], edit rng: Rng) -> Mistake? {
+  if lines.is_empty() { return none }
+
+  index = rng.below(lines.size)
+  var line = copy lines[index]
+  (rebuilt, recorded) = match rng.below(3) {
+    0 => {
+      if optional.has(lines.remove(index)) { return none }
+      ("listed once", "not listed")
+    }
     1 => {
-      lines.push(lines[index])
-      (lines[index].number, "listed once", "listed 2 times")
+      lines.push(line)
+      ("listed once", "listed 2 times")
     }
     else => {
-      lines.push(Line { ..lines[index], number: count + 1 })
-      (lines[count].number, "not listed", "listed once")
+      own = (lines + optional).filter(other => other.sale == line.sale)
+      line.number = (own.map(other => other.number).max() else panic("it has its own")) + 1
+      lines.push(line)
+      ("not listed", "listed once")
     }
   }
 
-  Mistake { subject: "the entry for installment {number}", rebuilt, recorded }
+  Mistake { subject: "the entry for {name_of(line)}", rebuilt, recorded }
 }
 
 // Raises one figure of one installment by the least that it can.
 fn miscalculate(edit lines: List<Line>, edit rng: Rng) -> Mistake? {
+  if lines.is_empty() { return none }
+
   edit line = lines[rng.below(lines.size)]
   step = rng.choice(Step.all) else never
   rebuilt = written(line, step)
@@ -108,7 +131,7 @@ fn miscalculate(edit lines: List<Line>, edit rng: Rng) -> Mistake? {
   if step == :discount_percent and line.days_early == 0 { return none }
 
   Mistake {
-    subject: "the {step.title} of installment {line.number}",
+    subject: "the {step.title} of {name_of(line)}",
     rebuilt: try rebuilt,
     recorded: try written(line, step),
   }

@@ -99,8 +99,7 @@ test "a record of many sales that has only ignored rates is refused" {
     == "Every figure in the record agrees."
 }
 
-test "a verdict has the bank's mistake, if it made one, and the true shortfall" (seed: u64) {
-  rebuilt = model.rebuilt(model.busy_case(seed))
+fn expect_true_verdict(rebuilt: Payout, seed: u64) {
   books = bank.keep_books(rebuilt, seed)
   var expected: List<Text> = if books.mistake is some(mistake) {
     [
@@ -128,6 +127,10 @@ test "a verdict has the bank's mistake, if it made one, and the true shortfall" 
   expected.push("The bank's deposits come to {reais(paid)}, which is {outcome}.")
 
   var gaps = List<Text>()
+  if books.unchecked_count > 0 {
+    gaps.push("{wording.installments(books.unchecked_count)} outside the statement")
+  }
+
   if from > rebuilt.deposits[0].date { gaps.push("deposits before {day(from)}") }
   if through < final_day { gaps.push("deposits after {day(through)}") }
   if not gaps.is_empty() {
@@ -135,4 +138,12 @@ test "a verdict has the bank's mistake, if it made one, and the true shortfall" 
   }
 
   expect of(rebuilt, books.record).text.lines()[1..].map(line => "{line.trim()}") == expected
+}
+
+test "a verdict has the bank's mistake, if it made one, and the true shortfall" (seed: u64) {
+  expect_true_verdict(model.rebuilt(model.busy_case(seed)), seed)
+}
+
+test "a verdict on many sales has the bank's mistake and the true shortfall too" (seed: u64) {
+  expect_true_verdict(model.busy_bundle(seed), seed)
 }
