@@ -8,24 +8,44 @@ import ./contract
 import ./explanation
 import ./payout { Sale }
 import ./record
+import ./sales
 import ./split { Count }
 import ./typed { TypedAmount, TypedRequest }
 import ./verdict
 
-// Rebuilds a merchant's payout for a card sale in installments, and explains each deposit.
+// Rebuilds a merchant's payout for card sales in installments, and explains each deposit.
+// Give one sale by --date, --amount and --installments, or many by --sales.
 // Exits with 1 if the bank's record differs, and with 2 if an input is refused.
 data Options {
-  date: Date,                 // the day of the sale, as in 2027-01-07
-  amount: TypedAmount,        // the whole sale, as in 1000.00 or 1.000,00
-  installments: Count,        // how many installments it has
+  date: Date?,                // the day of the sale, as in 2027-01-07
+  amount: TypedAmount?,       // the whole sale, as in 1000.00 or 1.000,00
+  installments: Count?,       // how many installments it has
+  early: List<TypedRequest>,  // installments that were asked for early, as in 2-3:2027-01-20
+  sales: cli.File?,           // a sale on each line, under id;date;amount;installments;early
+  on: Date?,                  // with --sales, the one day whose deposit is shown
   contract: cli.File,         // the merchant's fee table and terms, in JSON
   holidays: cli.File,         // the holiday calendar, with a date on each line
-  early: List<TypedRequest>,  // installments that were asked for early, as in 2-3:2027-01-20
   record: cli.File?,          // the bank's recorded calculation to compare with, in JSON
 }
+  where sales is none
+      or (date is none and amount is none and installments is none and early.is_empty()),
+    "--sales can't be mixed with --date, --amount, --installments or --early",
+    sales is not none or on is none, "--on needs --sales",
+    sales is not none or date is not none, "--date is needed",
+    sales is not none or amount is not none, "--amount is needed",
+    sales is not none or installments is not none, "--installments is needed"
 
 Options is cli.Cli {
-  date as "--date DATE", amount as "--amount REAIS", early as "--early N-M:DATE"
+  date as "--date DATE", amount as "--amount REAIS", early as "--early N-M:DATE", on as "--on DATE"
+}
+
+fn Options.sale(self) -> Sale? {
+  Sale {
+    date: try @date,
+    amount: (try @amount).amount,
+    installments: try @installments,
+    early: @early.map(typed => typed.request),
+  }
 }
 
 type BadFile { message: Text }
@@ -36,31 +56,48 @@ fn load<T: Owned, E: Shown>(option: Str, path: Path, parse: fn(Str) -> T fails E
   parse(text) catch e { fail BadFile { message: "{option}: {e}" } }
 }
 
+// A byte that isn't UTF-8 makes its line a bad one, so that the refusal can say which.
+fn load_sales(path: Path) -> payout.Sales {
+  sales.parse(io.read(path).utf8_lossy()) catch e { fail BadFile { message: "--sales: {e}" } }
+}
+
 data Outcome { output: Text, exit_code: u8 = 0 }
 
 fn run(options: Options) -> Outcome {
   // The payout comes from the sale that was typed and from files that were accepted, so nothing
   // can stand in for one that's refused.
   claim before payout.rebuild(entered, terms, holidays) {
-    entered.date == options.date
-      and entered.amount == options.amount.amount
+    options.sales is none
+      and entered.id is none
+      and entered.date == options.date
+      and entered.amount == options.amount?.amount
       and entered.installments == options.installments
       and entered.early == options.early.map(typed => typed.request)
       and (any contract.parse(_) returned parsed { parsed == terms })
       and any calendar.parse(_) returned parsed { identical(parsed, holidays) }
   }
 
+  claim before payout.rebuild_all(entered, terms, holidays) {
+    (any sales.parse(_) returned parsed { parsed == entered })
+      and (any contract.parse(_) returned parsed { parsed == terms })
+      and any calendar.parse(_) returned parsed { identical(parsed, holidays) }
+  }
+
+  claim payout.rebuild.calls.size + payout.rebuild_all.calls.size <= 1
+
   claim before verdict.of(compared, recorded) {
-    (any payout.rebuild(_, _, _) returned rebuilt { identical(rebuilt, compared) })
+    ((any payout.rebuild(_, _, _) returned rebuilt { identical(rebuilt, compared) })
+        or any payout.rebuild_all(_, _, _) returned rebuilt { identical(rebuilt, compared) })
       and any record.parse(_) returned parsed { parsed == recorded }
   }
 
   // The output opens with that payout's explanation.
   claim if succeeds {
-    any payout.rebuild(_, _, _) returned rebuilt {
-      any explanation.explain(explained) returned text {
-        identical(explained, rebuilt) and result.output.starts_with(text)
-      }
+    any explanation.explain(explained, on) returned text {
+      on == options.on
+        and result.output.starts_with(text)
+        and ((any payout.rebuild(_, _, _) returned rebuilt { identical(rebuilt, explained) })
+          or any payout.rebuild_all(_, _, _) returned rebuilt { identical(rebuilt, explained) })
     }
   }
 
@@ -74,17 +111,14 @@ fn run(options: Options) -> Outcome {
 
   claim if succeeds and options.record is none { result.exit_code == 0 }
 
-  sale = Sale {
-    date: options.date,
-    amount: options.amount.amount,
-    installments: options.installments,
-    early: options.early.map(typed => typed.request),
-  }
-
   terms = load("--contract", options.contract.path(), text => contract.parse(text))
   holidays = load("--holidays", options.holidays.path(), text => calendar.parse(text))
-  rebuilt = payout.rebuild(sale, terms, holidays)
-  output = explanation.explain(rebuilt)
+  rebuilt = match options.sales {
+    some(list) => payout.rebuild_all(load_sales(list.path()), terms, holidays)
+    none => payout.rebuild(options.sale() else panic("one form is given"), terms, holidays)
+  }
+
+  output = explanation.explain(rebuilt, options.on)
 
   file = options.record else return Outcome { output }
   found = verdict.of(rebuilt, load("--record", file.path(), text => record.parse(text)))
@@ -144,6 +178,7 @@ fn main() -> u8 {
     return match e {
       BadFile(file) => report_error(2, file.message)
       payout.Problem(problem) => report_error(2, "{problem}")
+      payout.RefusedSale(refused) => report_error(2, "{refused}")
       verdict.WrongForm(reason) => report_error(2, "--record: {reason}")
       verdict.NothingToCompare(reason) => report_error(2, "--record: {reason}")
     }

@@ -13,6 +13,7 @@ fn with_tool(scene: fn()) {
   inputs = [
     ("contract.json", samples.contract_text.bytes),
     ("holidays.txt", samples.holidays_text.bytes),
+    ("sales.csv", samples.sales_text.bytes),
   ]
   scenarios.run(main, autostart: false, files: inputs, scene)
 }
@@ -180,18 +181,78 @@ fn typed_options(entered: Sale) -> Text {
   "--date {entered.date} --amount {amount} --installments {entered.installments} {early}"
 }
 
+// Runs the command on the payout's contract and calendar, and on a bank's books for it.
+fn expect_own_report(options: Str, rebuilt: payout.Payout, seed: u64, on: Date? = none) {
+  books = bank.keep_books(rebuilt, seed)
+  write_file("contract.json", json.encode(rebuilt.contract))
+  write_file("holidays.txt", rebuilt.calendar.holidays.map((date, _) => "{date}\n").join(""))
+  write_file("bank.json", json.encode(books.record))
+  expect run_command("{options} {files} --record bank.json") == CommandResult {
+    exit_code: if books.mistake is none { 0 } else { 1 },
+    stdout: "{explanation.explain(rebuilt, on)}\n{verdict.of(rebuilt, books.record).text}",
+  }
+}
+
 test "any sale gets its own report, and exits with 1 just if the bank erred" (seed: u64)
     with scenarios {
   rebuilt = model.rebuilt(model.busy_case(seed))
-  books = bank.keep_books(rebuilt, seed)
+  with_tool(() => expect_own_report(typed_options(rebuilt.sales[0]), rebuilt, seed))
+}
+
+fn typed_line(entered: Sale) -> Text {
+  early = entered.early.map(asked => "{asked.first}-{asked.last}:{asked.date}").join(" ")
+  "{entered.id else ""};{entered.date};{entered.amount};{entered.installments};{early}\n"
+}
+
+test "any file of sales gets its own report, and the same verdict with --on" (seed: u64)
+    with scenarios {
+  rebuilt = model.busy_bundle(seed)
+  lines = rebuilt.sales.map(entered => typed_line(entered))
+  on = rebuilt.deposits[0].date
   with_tool(() => {
-    write_file("contract.json", json.encode(rebuilt.contract))
-    write_file("holidays.txt", rebuilt.calendar.holidays.map((date, _) => "{date}\n").join(""))
-    write_file("bank.json", json.encode(books.record))
-    expect run_command("{typed_options(rebuilt.sales[0])} {files} --record bank.json")
-      == CommandResult {
-        exit_code: if books.mistake is none { 0 } else { 1 },
-        stdout: "{explanation.explain(rebuilt)}\n{verdict.of(rebuilt, books.record).text}",
-      }
+    write_file("sales.csv", "id;date;amount;installments;early\n{lines.join("")}")
+    expect_own_report("--sales sales.csv", rebuilt, seed)
+    expect_own_report("--sales sales.csv --on {on}", rebuilt, seed, on)
+  })
+}
+
+test "a file of sales can't be mixed with a single sale's options" with scenarios {
+  option = each("--date 2027-01-07", "--amount 5", "--installments 1", "--early 1:2027-01-20")
+  with_tool(() => {
+    expect run_command("--sales sales.csv {option} {files}") == refused(
+      "--sales can't be mixed with --date, --amount, --installments or --early (see --help)"
+    )
+  })
+}
+
+test "a single sale needs all three of its options, and can't have --on" with scenarios {
+  with_tool(() => {
+    for option in ["--date 2027-01-07", "--amount 1.000,00", "--installments 3"] {
+      expect run_command(sale.replace(option, ""))
+        == refused("{option.cut(' ').0} is needed (see --help)")
+    }
+
+    expect run_command("{sale} --on 2027-02-10") == refused("--on needs --sales (see --help)")
+  })
+}
+
+test "a line of sales that isn't UTF-8 is refused by its number" with scenarios {
+  with_tool(() => {
+    write_file("sales.csv", concat([samples.sales_text, "\nA", [0xe7], ";2027-01-11;5;1;"]))
+    expect run_command("--sales sales.csv {files}")
+      == refused("--sales: line 6: the id must be one or more ASCII letters, digits, - or _")
+  })
+}
+
+test "a record of the other form is refused" with scenarios {
+  with_tool(() => {
+    write_file(
+      "bank.json",
+      samples.record_text.replace(`"number": 2`, `"sale": "A17", "number": 2`),
+    )
+    expect run_command("{sale} --record bank.json")
+      == refused(`--record: "installments[1].sale": is only for a list of sales`)
+    expect run_command("--sales sales.csv {files} --record bank.json")
+      == refused(`--record: "installments[0].sale": is needed with a list of sales`)
   })
 }
