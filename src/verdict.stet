@@ -83,6 +83,9 @@ pub fn of(payout: Payout, record: Record) -> Verdict fails NothingToCompare | Wr
     text += "  Not in the record, so not checked: {gaps.join(", ")}.\n"
   }
 
+  // The two openings part at their first letter after the heading.
+  spec letter = text["Comparison with the bank's record\n  ".size]
+  prove if difference is none { letter == 'E' } else { letter == 'F' }
   Verdict { difference, text }
 }
 
