@@ -92,6 +92,22 @@ pub fn first_difference(payout: Payout, record: Record) -> Difference? {
     }
   }
 
+  // No sale's mistake can make up for another's: each installment of the period has a line of its
+  // own, and every line has its own installment's figures.
+  claim if record.installments is some(lines) and result is none {
+    every ours in payout.installments {
+      is_outside_statement(ours.paid_on, record) or any line in lines { is_for(line, ours) }
+    }
+  }
+
+  claim if record.installments is some(lines) and result is none {
+    every line in lines {
+      any ours in payout.installments {
+        is_for(line, ours) and every step: Step { agrees(ours, line, step) }
+      }
+    }
+  }
+
   // A difference that's named is real, and is the first of its stage.
   claim if result is some(:listing(wrong)) {
     record.installments is some(lines)

@@ -32,8 +32,17 @@ pub Refusal is Shown {
 
 // After the header, a line is like "A17;2027-01-07;1.000,00;3;2:2027-01-20 3:2027-02-10".
 pub fn parse(text: Str) -> Sales fails Refusal {
+  // No sale is lost or made up: each line that isn't blank gives one, apart from the header.
+  claim if succeeds {
+    result.size == text.lines().count(line => not line.trim().is_empty()) - 1
+  }
+
   var sales = List<Sale>(), ids = Set<SaleId?>(), has_header = false
   for index, line in text.lines() {
+    invariant text.lines()[..index].count(done => not done.trim().is_empty())
+      == sales.size + if has_header { 1 } else { 0 }
+    invariant has_header or sales.is_empty()
+
     if line.trim().is_empty() { continue }
 
     fields = line.split(';').map(field => field.trim())
