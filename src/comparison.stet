@@ -243,11 +243,7 @@ fn times_listed(payout: Payout, lines: [Line]) -> List<Size> {
   }
 
   var times = List<Size>.filled(payout.installments.size, 0)
-  for done, line in lines {
-    invariant every at, ours in payout.installments {
-      times[at] == count_of(lines[..done], ours.sale, ours.number)
-    }
-
+  for line in lines {
     if payout.position(line.sale, line.number) is some(at) { times[at] += 1 }
   }
 

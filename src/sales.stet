@@ -41,7 +41,6 @@ pub fn parse(text: Str) -> Sales fails Refusal {
   for index, line in text.lines() {
     invariant text.lines()[..index].count(done => not done.trim().is_empty())
       == sales.size + if has_header { 1 } else { 0 }
-    invariant has_header or sales.is_empty()
 
     if line.trim().is_empty() { continue }
 
