@@ -1,6 +1,6 @@
 # Card Installment Payout Check
 
-A library, with a small command, that rebuilds a merchant's payout for a card sale in installments.
+A library, with a small command, that rebuilds a merchant's payout for card sales in installments.
 It explains each deposit, and names the first step at which the bank's recorded calculation differs.
 
 ## Running it
@@ -24,9 +24,25 @@ out, and no other option can be repeated. Without `--record`, the deposits are o
 The exit code is 1 if the record differs, 2 if an input is refused, 3 if the output couldn't be
 written, and otherwise 0. If a pipe is closed early, it ends with 141, as other tools do.
 
+To check a deposit that bundles many sales, give `--sales` in place of `--date`, `--amount`,
+`--installments` and `--early`:
+
+    tmp/payout-check --sales examples/sales.csv --on 2027-02-10 --contract examples/contract.json \
+      --holidays examples/holidays.txt --record examples/statement.json
+
+Each day has one deposit, whose installments name their sales. `--on` is optional, and shows and
+totals only that day's deposit. It never changes the warnings, the comparison or the exit code.
+
 ## The files
 
 examples/ has one of each. Dates are written as 2027-01-20, and numbers in JSON have a decimal point.
+
+**The sales** start with the header `id;date;amount;installments;early`, and every line has those
+five fields, unquoted. Values are written as in the options, with spaces between early requests. An
+id is one or more ASCII letters, digits, hyphens or underscores, and is matched exactly. CR LF, a
+byte-order mark, blank lines and spaces around fields are allowed. A bad line or a repeated id is
+refused by its line's number, and a sale that can't be rebuilt by its id. A file with no sales, or
+with a total above R$ 92.233.720.368.547.758,07, is refused too.
 
 **The contract**
 
@@ -49,10 +65,15 @@ lists no holiday. Otherwise, a holiday that's missing before that point goes unn
 changes neither a figure nor the exit code.
 
 **The bank's record** has `installments`, `deposits` or both, and a list that's given has to be
-complete. For a statement that ends before the last deposit, give its last day as `deposits_through`.
+complete. For a statement that covers only some days, give its first as `deposits_from` and its last
+as `deposits_through`. An end that's left out is open, and a deposit outside the period is refused.
 An installment needs only its `number`, and the report lists the figures that were left out. But a
 record with no `deposits` is refused unless some installment has a figure to compare. An empty
 `deposits` says that nothing was paid.
+
+With `--sales`, every installment also needs `sale`, its sale's id as text, which is otherwise
+refused. The list then has to have only the installments whose rebuilt payment is in the period.
+Others are compared if they're listed, and are otherwise counted as not checked.
 
 The steps are compared in this order, each on every installment before the next: which installments
 there are, `gross`, `fee_percent`, `fee`, `due_on`, `paid_on`, `days_early`, `discount_percent`,
@@ -71,12 +92,22 @@ The library reads no files and prints nothing. To add it to another Stet project
     import bank/payout/contract
     import bank/payout/explanation
     import bank/payout/record
+    import bank/payout/sales
     import bank/payout/verdict
 
     pub fn report(sale: Sale, terms: Str, holidays: Str, bank: Str) -> Text {
       rebuilt = payout.rebuild(sale, contract.parse(terms), calendar.parse(holidays))
       explanation.explain(rebuilt) + verdict.of(rebuilt, record.parse(bank)).text
     }
+
+    pub fn report_all(listed: Str, terms: Str, holidays: Str, bank: Str) -> Text {
+      all = sales.parse(listed)
+      rebuilt = payout.rebuild_all(all, contract.parse(terms), calendar.parse(holidays))
+      explanation.explain(rebuilt) + verdict.of(rebuilt, record.parse(bank)).text
+    }
+
+`explanation.explain(rebuilt, on: date)` shows one day. To build sales in code, give each an `id`, and
+pass them to `payout.Sales.of`, which returns none unless they can go together.
 
 For figures in place of words, read `rebuilt.installments` and `rebuilt.deposits`, and call
 `comparison.first_difference` and `comparison.shortfall`. Finding no difference means that the record
@@ -114,52 +145,73 @@ The proofs take Stet's own library on trust, including its dates and how it spli
   a discount of over 100%, or a request that's before the sale, overlaps another or names an
   installment that the sale doesn't have.
 
+**Many sales**
+
+- A sales file that's accepted gives as many sales as it has lines, apart from its header and blank
+  lines. That each sale has its own line's values is only tested.
+- Each day's deposit is exactly the sum of what the sales would each be paid that day alone.
+- The installments are just those that each sale would have alone, in the sales' order and then by
+  number. So all that's proved of one sale's installments holds for them.
+- Each day with a payment has one deposit, and none is on a weekend or a listed holiday. Deposits,
+  fees and discounts add up to the sales.
+- Given enough memory, sales that were read get their payout unless one would be refused alone. Then
+  the id and the reason are true. That it's the first such sale is only tested.
+
 **A comparison**
 
 - A record is only found to agree if it lists each installment once, every figure that it gives
   matches, and so does each day's total deposit, as far as it has those lists. The early-payment
-  rate on an installment that isn't early is exempt.
+  rate on an installment that isn't early is exempt. Of many sales, an installment that's paid
+  outside the period may be left out. A line is compared with its own sale's installment, so
+  mistakes in lines can't cancel out.
 - A record is never said to agree unless it has a list of deposits, or a figure that was compared.
-  An installment's number doesn't count, and nor does that exempt rate.
-- A statement with `deposits_through` has to have the deposits up to and on that day, and no others.
+  An installment's sale and number don't count, and nor does that exempt rate.
+- A statement has to have the deposits of its period, with its first and last day, and no others.
+- A record is refused if an installment has `sale` for a single sale, or lacks it for many.
 - A difference that's named is at a step that really differs, and no earlier step does. An
   installment that's named as missing, repeated or extra really is. The rebuilt and the recorded
   figure are each side's own. The order of the record's lists doesn't change what's named.
+- Ties go to the earlier sale, and then the lower number. Of wrong entries, one for an unknown sale
+  comes first, by id and number, then a number that its sale doesn't have, and then the rest.
 - The shortfall is the deposits that the record should have, less those that it has.
 - The verdict opens with "Every figure in the record agrees" if there's no difference, and otherwise
   with "First difference".
 
 **The command**
 
-- A report opens with the explanation of a payout that's rebuilt from the options, and from a
-  contract and a calendar that were accepted. That's the payout that the record is compared with.
+- A report opens with the explanation of a payout that's rebuilt from the options or a sales file,
+  and from a contract and a calendar that were accepted. That's the payout that the record is
+  compared with, whatever `--on` says.
 - A report ends with the verdict, if a record was given. The command exits with 1 only if a
   difference was found, and never with 0 if one was. It gives either code for a report only after
-  printing all of it, and exits with 2 if the sale or a file is refused.
+  printing all of it, and exits with 2 if a sale or a file is refused.
 - Unless a closed pipe ends it, it exits with 3 exactly when writing its output fails, whether that's
   a report or the help.
 
-These proofs stop at the figures. Turning them into text is only tested, and so is reading any input
-but the calendar.
+These proofs stop at the figures. Turning them into text is only tested, and so is reading the values
+of any input but the calendar.
 
 ## What's only tested
 
 - That the amounts, rates and dates in the report are the payout's and the comparison's. Generated
   sales have every figure of their explanation checked, and generated records with a planted mistake
-  have their whole verdict checked.
+  have their whole verdict checked. Both are done for one sale and for many.
+- That `--on` shows and totals the right deposit, and the count of installments outside a statement.
 - That the command passes on the file that each option names, unchanged, on generated sales.
-- Reading a contract, a record and the options, and which of those are refused. Generated records
-  have each of their amounts written in turn with three digits after its point.
-- That another project can add the library and run the example above.
+- Reading sales, a contract, a record and the options, and which of those are refused. Generated
+  records have each of their amounts written in turn with three digits after its point.
+- That another project can add the library and run the examples above.
+- That 20000 sales in 12 installments, with a full record, are checked in seconds.
 - By examples alone: the exit code for a mistyped option, the wording of refusals, holidays' names,
   the reasons why a date moved, and which figures a record left out.
 
 Beside the proofs, whole payouts are compared with a plain model, on generated sales that have
-several fee bands and requests for several installments.
+several fee bands and requests for several installments, alone and together.
 
 ## What's checked at run time
 
 The types check each value as it's read or built: that no amount in a record is negative, that a
-percentage is from 0 to 100, that a record has more than its installments' numbers, and that fee
-bands don't overlap. The code that compares and explains isn't proved free of panics. If one of its
-checks failed, the command would stop with code 101 and print no report.
+percentage is from 0 to 100, that a record has more than its installments' numbers, that its
+period is in order and holds its deposits, that fee bands don't overlap, and that sales have ids of
+their own and a total that fits. The code that reads, compares and explains isn't proved free of
+panics. If one of its checks failed, the command would stop with code 101 and print no report.

@@ -9,7 +9,7 @@ stet add "$project/src" bank/payout
 
 cp "$project"/examples/* src/
 sed -n '/^## The library/,/^## /p' "$project/README.md" |
-  sed -n '/^    import/,/^    }/{s/^    //; p;}' > src/support.stet
+  sed -n 's/^    //p; /^$/p' > src/support.stet
 
 cat > src/main.stet <<'END'
 import io
@@ -20,6 +20,8 @@ import ./support
 const terms: Str = embed "contract.json"
 const holidays: Str = embed "holidays.txt"
 const record: Str = embed "record.json"
+const sales: Str = embed "sales.csv"
+const statement: Str = embed "statement.json"
 
 fn main() {
   sale = Sale {
@@ -30,9 +32,12 @@ fn main() {
   }
 
   io.write_stdout(support.report(sale, terms, holidays, record))
+  io.write_stdout(support.report_all(sales, terms, holidays, statement))
 }
 END
 
 stet run > out
 grep -q '^Deposit of R\$ 620,12 on Wed 2027-01-20' out
 grep -q 'First difference: the early-payment discount of installment 2' out
+grep -q '^Deposit of R\$ 878,74 on Wed 2027-02-10' out
+grep -q 'First difference: the card fee of installment 1 of sale B2' out
