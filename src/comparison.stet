@@ -261,11 +261,8 @@ fn wrong_figure(payout: Payout, lines: [Line]) -> WrongFigure? {
 
   for step in Step.all {
     wrong = lines.filter_map(line => {
-      compare(
-        payout.installments[payout.position(line.sale, line.number) else panic("no line is extra")],
-        line,
-        step,
-      )
+      at = payout.position(line.sale, line.number) else panic("no line is extra")
+      compare(payout.installments[at], line, step)
     })
 
     first = wrong.min_by(figure => {

@@ -29,6 +29,7 @@ pub type Deposits = List<Deposit>
   where it.sum(deposit => deposit.amount.units) <= Int.max_value(), "add up to too much"
 
 // A list that's given is taken to be complete, so that something missing from it is a difference.
+// Deposits, and the installments of many sales, have to be complete only for the period.
 pub data Record {
   installments: List<Line>? = none,
   deposits: Deposits? = none,
