@@ -2,11 +2,12 @@
 
 ## Open questions
 
-1. **Should a record's `sale` that can't be an id, such as "" or "A 17", be refused?** It's refused
-   with its place, like any other malformed value. It could instead be named as an unknown sale.
-2. **Should a report on many sales say where leftover centavos go if no sale has any?** Every one of
-   the ticket's cases has some. It always says so, as a term of the contract, though a single sale's
-   report says so only if there are some.
+1. **What happens if installment 1 is too small for the fixed fee,** as with R$ 3,00 in 12
+   installments and a fee of R$ 0,50? Taking it would make a deposit negative, against rule 5, so the
+   sale is refused, and with it any sales file that it's in. The bank might instead cap the fee, or
+   take the rest from later installments.
+2. **Should a `fixed_fee` of 1.250 be refused?** It's a whole number of centavos, but could mean
+   thousands, so rule 12 refuses it. 0.500 couldn't, and is accepted, though a record refuses it.
 
 ## Rules that must always hold
 
@@ -32,13 +33,19 @@
 14. I'm never told that a record agrees when its list lacks an installment of the period, or when
     its mistakes cancel out between sales.
 15. Every rule that holds for one sale holds for many.
+16. I'm charged the fixed fee once for each sale, however many installments it has and whenever
+    they're paid.
+17. If my contract has no fixed fee, nothing changes for me.
 
 ## Other rules
 
 - The discount is simple interest on a 30-day month: the monthly rate, times the calendar days
   gained, over 30. The days run to the due date after that has been moved to a business day.
 - The card fee is rounded on each installment, so the fees can add up to a few centavos more or less
-  than the rate on the whole sale. A fee is a percentage, with no fixed part.
+  than the rate on the whole sale.
+- A fixed fee is part of installment 1's card fee, even if another installment is paid first. It's
+  added to the rounded percentage on the whole share, and only that installment's line mentions it.
+- A card fee may take all of installment 1. If it would take more, the sale is refused.
 - A date on a weekend or a holiday moves forward, to the next business day.
 - A record's early-payment rate on an installment that's paid on time is ignored, whatever it is,
   since it moves no money. A record with no other figure is refused, for one sale or many, unless it
@@ -67,6 +74,8 @@
   `days_early` may be negative.
 - A record's amount with exactly three digits after its point is refused even if it's quoted, is
   0.000 or has an exponent, as in 1.250e0. 1.2500 is valid, and so is a percentage of 2.990.
+- A contract's `fixed_fee` is refused in the same way, unless it starts with "0.", as 0.500 does.
+- A record's `sale` that can't be an id, such as "" or "A 17", is refused with its place.
 - A record's credits on one day are added up, and its lists may be in any order.
 - A statement's period runs from `deposits_from` to `deposits_through`, with both days. An end that's
   left out is open. A deposit outside it is refused, and so is a period that ends before it starts.
@@ -84,6 +93,8 @@
 - A sales file is refused at its first bad line, or else if it has no sales or its total is too large
   to hold, or else for its first sale that can't be rebuilt.
 - A file with one sale is reported and compared as a file with many is.
+- A report on many sales always says where leftover centavos go. A single sale's says so only if
+  there are some.
 - `--on` changes only which deposit is shown and totaled, and never the widths, the warnings, the
   comparison or the exit code. A day whose installments net R$ 0,00 still has a deposit.
 - The report is in English, with Brazilian separators in amounts and percentages. Counts of days
