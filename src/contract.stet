@@ -3,7 +3,7 @@ pub module
 
 import json { Json }
 import time { Date }
-import ./money { Percent, Rounding }
+import ./money { Amount, Percent, Rounding }
 import ./split { Count, Remainder }
 
 // The card fee on sales that have between `from` and `to` installments, inclusive.
@@ -73,6 +73,7 @@ pub data Contract {
   schedule: Schedule = :days(Intervals { first: 30, then: 30 }),
   rounding: Rounding = :half_up,
   early_percent_per_month: Percent? = none,  // None if the contract doesn't offer early payment.
+  fixed_fee: Amount = 0,  // Charged once on each sale, beside the fee table's percentage.
 }
 
 pub Contract is Json

@@ -38,6 +38,22 @@ test "a mistake in a contract is refused, with its place" {
   expect refusal("early_percent", "erly_percent").contains("erly_percent_per_month")
 }
 
+fn with_fixed_fee(written: Str) -> Text { "\"fixed_fee\": {written}, \"remainder\"" }
+
+fn read_fixed_fee(written: Str) -> Amount {
+  parse(contract_text.replace(`"remainder"`, with_fixed_fee(written))).fixed_fee
+}
+
+test "a fixed fee is in reais, and is 0 if it's left out" {
+  expect ["0.50", `"0.5"`, "2", "0"].map(written => read_fixed_fee(written)) == [0.50, 0.50, 2, 0]
+  expect parse(contract_text).fixed_fee == 0
+}
+
+test "a fixed fee that isn't a whole number of centavos from 0 up is refused, by its name" {
+  written = each("-0.50", "-0.01", "0.3951", "0.395", "1e-3", "1e30", `"0,50"`, "null")
+  expect refusal(`"remainder"`, with_fixed_fee(written)).starts_with(`"fixed_fee": `)
+}
+
 test "a schedule in days counts from the sale" {
   schedule = Schedule.days(Intervals { first: 31, then: 30 })
   expect schedule.date_of(date("2027-01-07"), 1) == date("2027-02-07")

@@ -265,9 +265,9 @@ test "an explanation has the payout's figures for a sale of any size" (
   amount: payout.SaleAmount,
 ) {
   small = model.rebuilt(model.busy_case(seed))
-  expect_own_figures(
-    payout.rebuild(Sale { ..small.sales[0], amount }, small.contract, small.calendar)
-  )
+  half_share = Reais.units(amount.units / small.sales[0].installments / 2)
+  bearable = Contract { ..small.contract, fixed_fee: min(small.contract.fixed_fee, half_share) }
+  expect_own_figures(payout.rebuild(Sale { ..small.sales[0], amount }, bearable, small.calendar))
 }
 
 test "an explanation of many sales has their figures, for every day or for one" (seed: u64) {

@@ -12,6 +12,7 @@ const start = Date { year: 2027, month: 12, day: 27 }
 
 type Day = Int where 0 <= it <= 150
 type Centavos = Int where 1 <= it <= 20_000
+type FixedFee = Int where 0 <= it <= 300
 type Gap = Int where 1 <= it <= 35
 type Hundredths = Int where 0 <= it <= 10_000
 
@@ -38,14 +39,15 @@ pub data Case {
   monthly_rate: Hundredths,
   remainder: Remainder,
   rounding: Rounding,
+  fixed_fee: FixedFee,
 }
 
 // Generated values lean toward the small and the extreme, so a plain Case seldom has several bands,
-// ranges and discounts at once. One that's drawn evenly from a seed often does. Its rates are low
-// enough that it's never refused.
+// ranges and discounts at once. One that's drawn evenly from a seed often does. Its rates and its
+// fixed fee are low enough that it's never refused.
 pub fn busy_case(seed: u64) -> Case {
   var rng = random.new(seed)
-  Case {
+  drawn = Case {
     sold: rng.between(0, 150),
     centavos: rng.between(1, 20_000),
     wishes: List.filled_by(rng.between(1, 12), _ => match rng.below(3) {
@@ -63,7 +65,21 @@ pub fn busy_case(seed: u64) -> Case {
     monthly_rate: rng.between(0, 500),
     remainder: rng.choice(Remainder.all) else never,
     rounding: rng.choice(Rounding.all) else never,
+    fixed_fee: if rng.chance(0.5) { rng.between(1, 300) } else { 0 },
   }
+
+  with_bearable_fee([drawn])[0]
+}
+
+// Lowers the fixed fee that these cases share, if one of them couldn't bear it.
+fn with_bearable_fee(cases: [Case]) -> List<Case> {
+  var fixed_fee = cases[0].fixed_fee
+  for case in cases {
+    gross = shares(case)[0]
+    fixed_fee = min(fixed_fee, gross - percentage_fee(case, gross))
+  }
+
+  cases.map(case => Case { ..case, fixed_fee })
 }
 
 data Row { gross: Int, fee: Int, due: Int, paid: Int, discount: Int }
@@ -128,6 +144,8 @@ fn fee_rate(case: Case) -> Int {
   by_count[min(case.wishes.size, by_count.size) - 1]
 }
 
+fn percentage_fee(case: Case, gross: Int) -> Int { rounded(case, gross * fee_rate(case), 10_000) }
+
 fn requested_day(case: Case, index: Int) -> Int? {
   match case.wishes[index] {
     :on_time => none
@@ -136,15 +154,18 @@ fn requested_day(case: Case, index: Int) -> Int? {
   }
 }
 
-// Returns none if a discount would be over 100%.
-fn model(case: Case) -> List<Row>? {
+type Refusal = fee_above_share | discount_above_all
+
+fn model(case: Case) -> List<Row> {
   var rows = List<Row>()
   for index, gross in shares(case) {
-    fee = rounded(case, gross * fee_rate(case), 10_000)
+    fee = percentage_fee(case, gross) + if index == 0 { case.fixed_fee } else { 0 }
+    if fee > gross { fail Refusal.fee_above_share }
+
     due = open_day(case, scheduled_day(case, index + 1))
     paid = if requested_day(case, index) is some(day) { min(open_day(case, day), due) } else { due }
 
-    if case.monthly_rate * (due - paid) > 300_000 { return none }
+    if case.monthly_rate * (due - paid) > 300_000 { fail Refusal.discount_above_all }
 
     discount = rounded(case, (gross - fee) * case.monthly_rate * (due - paid), 300_000)
     rows.push(Row { gross, fee, due, paid, discount })
@@ -198,6 +219,7 @@ pub fn rebuilt(case: Case) -> payout.Payout {
     },
     rounding: case.rounding,
     early_percent_per_month: Rate.units(case.monthly_rate * 100),
+    fixed_fee: Reais.units(case.fixed_fee),
   }
 
   payout.rebuild(sale_of(case), terms, Calendar {
@@ -212,11 +234,13 @@ const ids = ["b", "B", "9", "A-1", "10"]
 fn busy_cases(seed: u64) -> List<Case> {
   var rng = random.stream(seed, 2)
   first = busy_case(seed)
-  List.filled_by(rng.between(1, ids.size), index => {
+  drawn = List.filled_by(rng.between(1, ids.size), index => {
     other = busy_case(seed +% u64(index))
     sold = rng.between(max(first.sold - 3, 0), first.sold)
     Case { ..first, sold, centavos: other.centavos, wishes: other.wishes }
   })
+
+  with_bearable_fee(drawn)
 }
 
 pub fn busy_bundle(seed: u64) -> payout.Payout {
@@ -227,8 +251,12 @@ pub fn busy_bundle(seed: u64) -> payout.Payout {
 }
 
 fn expect_matches_model(case: Case) {
-  rows = model(case) else {
-    expect rebuilt(case) fails :discount_too_large(_)
+  rows = model(case) catch refusal {
+    match refusal {
+      :fee_above_share => { expect rebuilt(case) fails :fixed_fee_too_large }
+      :discount_above_all => { expect rebuilt(case) fails :discount_too_large(_) }
+    }
+
     return
   }
 
@@ -251,13 +279,18 @@ fn expect_rows(actual: payout.Payout, rows: [Row]) {
   expect actual.deposits.map(it => (it.date, it.amount.units)) == deposits
 }
 
-test "a payout matches the model" (case: Case) { expect_matches_model(case) }
+test "a payout matches the model" (case: Case) {
+  expect_matches_model(case)
+
+  // A plain Case is often too small for its fixed fee, which would hide all else about it.
+  expect_matches_model(Case { ..case, fixed_fee: 0 })
+}
 
 test "a busy payout matches the model" (seed: u64) { expect_matches_model(busy_case(seed)) }
 
 test "busy cases often have a later fee band, and a range of discounted installments" {
   rich = List.filled_by(200, seed => busy_case(u64(seed))).count(case => {
-    rows = model(case) else return false
+    rows = model(case) catch _ { return false }
     fee_rate(case) != case.bands[0].fee and requests(case).any(request => {
       rows[request.first - 1..request.last].count(row => row.discount > 0) > 1
     })
@@ -267,7 +300,7 @@ test "busy cases often have a later fee band, and a range of discounted installm
 }
 
 test "many sales are each paid what the model pays them alone" (seed: u64) {
-  rows = busy_cases(seed).flat_map(case => model(case) else panic("a busy case isn't refused"))
+  rows = busy_cases(seed).flat_map(case => model(case))
   expect_rows(busy_bundle(seed), rows)
 }
 

@@ -41,8 +41,9 @@ pub data Installment {
   number: Count,
   gross: Amount,
   fee_percent: Percent,
-  fee: Amount,
-  scheduled_on: Date,  // What the contract's schedule gives, which may not be a business day.
+  fee: Amount,            // The whole card fee, with any fixed part.
+  fixed_fee: Amount = 0,  // That part, which only installment 1 has.
+  scheduled_on: Date,     // What the contract's schedule gives, which may not be a business day.
   due_on: Date,
   requested_on: Date?,  // The date that the merchant asked for, even if that gained nothing.
   paid_on: Date,
@@ -101,6 +102,7 @@ pub fn Payout.has_ids(self) -> Bool { @sales.any(sale => sale.id is not none) }
 
 pub type Problem =
   | no_fee_band(installments: Count)
+  | fixed_fee_too_large
   | past_calendar
   | no_such_installment(number: Count)
   | requested_before_sale(date: Date)
@@ -112,6 +114,7 @@ pub Problem is Shown {
   fn text(self) -> Text {
     match self {
       :no_fee_band(count) => "the fee table has no rate for a sale in {wording.installments(count)}"
+      :fixed_fee_too_large => "with the contract's fixed_fee, the card fee on installment 1 would be more than its share of the sale"
       :past_calendar => "a payment would fall after the year 9999"
       :no_such_installment(number) => "the sale has no installment {number} to pay early"
       :requested_before_sale(date) => "the early payment on {date} is before the sale"
@@ -267,6 +270,8 @@ fn installment_of(
   fee_percent: Percent,
 ) -> Installment {
   require number <= sale.installments
+  proved require gross.units
+    == split.share(sale.amount.units, sale.installments, contract.remainder, number - 1)
   proved require contract.fee_percent(sale.installments) == fee_percent
   proved require every request in sale.early { request.date >= sale.date }
   claim if succeeds {
@@ -281,7 +286,13 @@ fn installment_of(
   claim if succeeds { is_payable(sale, contract, calendar, number) }
   claim if fails problem { has_problem(sale, contract, calendar, problem) }
 
-  fee = money.portion(gross, fee_percent.units, money.whole, contract.rounding)
+  percentage_fee = money.portion(gross, fee_percent.units, money.whole, contract.rounding)
+  fixed_fee: Amount = if number == 1 { contract.fixed_fee } else { 0 }
+
+  // Taking more than the share would leave the merchant owing money.
+  if fixed_fee > gross - percentage_fee { fail Problem.fixed_fee_too_large }
+
+  fee = percentage_fee + fixed_fee
   scheduled_on = contract.schedule.date_of(sale.date, number) else fail Problem.past_calendar
   due_on = calendar.business_day_from(scheduled_on) else fail Problem.past_calendar
   requested_on = sale.requested_date(number)
@@ -304,6 +315,7 @@ fn installment_of(
     gross,
     fee_percent,
     fee,
+    fixed_fee,
     scheduled_on,
     due_on,
     requested_on,
@@ -342,6 +354,7 @@ spec fn has_problem(sale: Sale, contract: Contract, calendar: Calendar, problem:
   match problem {
     :no_fee_band(count) =>
       count == sale.installments and contract.fees.all(band => count < band.from or band.to < count)
+    :fixed_fee_too_large => not bears_fixed_fee(sale, contract)
     :past_calendar => any number in 1..=sale.installments {
       due_date(sale, contract, calendar, number) is none
     }
@@ -357,9 +370,21 @@ spec fn has_problem(sale: Sale, contract: Contract, calendar: Calendar, problem:
   }
 }
 
+// Whether the percentage leaves enough of installment 1 for the fixed fee.
+spec fn bears_fixed_fee(sale: Sale, contract: Contract) -> Bool {
+  rate = contract.fee_percent(sale.installments) else return true
+  share = split.share(sale.amount.units, sale.installments, contract.remainder, 0)
+  every centavos: Int {
+    if money.is_rounded(centavos, share * rate.units, 100 * 10_000, contract.rounding) {
+      centavos + contract.fixed_fee.units <= share
+    }
+  }
+}
+
 spec fn is_payable(sale: Sale, contract: Contract, calendar: Calendar, number: Count) -> Bool {
   days = days_gained(sale, contract, calendar, number)
   due_date(sale, contract, calendar, number) is not none
+    and (number > 1 or bears_fixed_fee(sale, contract))
     and sale.early.count(asked => asked.first <= number <= asked.last) <= 1
     and match contract.early_percent_per_month {
       some(rate) => rate.units * days <= 100 * 10_000 * 30
@@ -383,8 +408,10 @@ spec fn days_gained(sale: Sale, contract: Contract, calendar: Calendar, number: 
 
 spec fn has_right_fee(installment: Installment, sale: Sale, contract: Contract) -> Bool {
   exact_fee = installment.gross.units * installment.fee_percent.units
+  fixed = if installment.number == 1 { contract.fixed_fee.units } else { 0 }
   contract.fee_percent(sale.installments) == installment.fee_percent
-    and money.is_rounded(installment.fee.units, exact_fee, 100 * 10_000, contract.rounding)
+    and installment.fixed_fee.units == fixed
+    and money.is_rounded(installment.fee.units - fixed, exact_fee, 100 * 10_000, contract.rounding)
 }
 
 spec fn has_right_due_date(

@@ -133,3 +133,41 @@ test "sales need ids of their own, and a total that can be held" {
   expect Sales.of([first, sale()]) is none
   expect Sales.of([]) is none
 }
+
+fn with_fixed(fixed_fee: Amount) -> Contract { Contract { ..terms(), fixed_fee } }
+
+test "the fixed fee is on installment 1, even if the others are paid first" {
+  payout = rebuild(sale_with([early(2, 3, "2027-01-20")]), with_fixed(0.50), holidays())
+  expect payout.installments.map(it => it.fee) == [10.47, 9.97, 9.97]
+  expect payout.installments.map(it => it.fixed_fee) == [0.50, 0, 0]
+  expect payout.deposits == [deposit("2027-01-20", 620.12), deposit("2027-02-10", 322.87)]
+}
+
+test "a discount is on what's left after the fixed fee too" {
+  payout = rebuild(sale_with([early(1, 1, "2027-01-11")]), with_fixed(100), holidays())
+
+  // 223.37 x 1.99% for 30 days is 4.445.
+  expect payout.installments[0].discount == 4.45
+}
+
+test "each sale in a deposit bears its own fixed fee" {
+  expect rebuild_all(four_sales(), with_fixed(0.50), holidays()).deposits
+    == [deposit("2027-01-20", 313.28), deposit("2027-02-10", 1169.26), deposit("2027-03-09", 48.50)]
+}
+
+test "a fixed fee never leaves the merchant owing money" {
+  expect rebuild(sale(), with_fixed(323.37), holidays()).deposits[0] == deposit("2027-02-10", 0)
+
+  too_large = each(323.38, 333.34, 1000, Reais.units(Int.max_value()))
+  expect rebuild(sale(), with_fixed(too_large), holidays()) fails :fixed_fee_too_large
+  expect rebuild_all(four_sales(), with_fixed(48.51), holidays()) fails RefusedSale {
+    id: "C-9",
+    problem: :fixed_fee_too_large,
+  }
+}
+
+test "an installment 1 of R$ 0,00 can't bear a fixed fee" {
+  tiny = Sale { ..sale(), amount: 0.02 }
+  to_last = Contract { ..with_fixed(0.01), remainder: :last }
+  expect rebuild(tiny, to_last, holidays()) fails :fixed_fee_too_large
+}
