@@ -5,6 +5,7 @@ import json { Json }
 import time { Date }
 import ./money { Amount, Percent, Rounding }
 import ./split { Count, Remainder }
+import ./thousands
 
 // The card fee on sales that have between `from` and `to` installments, inclusive.
 pub data FeeBand { from: Count, to: Count, percent: Percent }
@@ -79,7 +80,12 @@ pub data Contract {
 pub Contract is Json
 
 // An unknown name is refused, since a misspelled term would otherwise take its default.
-pub fn parse(text: Str) -> Contract fails json.Error { json.decode_strict<Contract>(text) }
+pub fn parse(text: Str) -> Contract fails json.Error {
+  contract = json.decode_strict<Contract>(text)
+  document = json.parse(text)
+  thousands.refuse_unless_below_one(document.at("fixed_fee"))
+  contract
+}
 
 pub fn Contract.fee_percent(self, count: Count) -> Percent? {
   claim every band in @fees {

@@ -54,6 +54,28 @@ test "a fixed fee that isn't a whole number of centavos from 0 up is refused, by
   expect refusal(`"remainder"`, with_fixed_fee(written)).starts_with(`"fixed_fee": `)
 }
 
+type Thousands = Int where 1 <= it <= 999
+type Group = Int where 0 <= it <= 999
+
+test "a fixed fee that could mean thousands is never read" (high: Thousands, low: Group) {
+  for quote in ["", `"`] {
+    written = "{quote}{high}.{low.zero_pad(3)}{quote}"
+    expect refusal(`"remainder"`, with_fixed_fee(written)).starts_with(`"fixed_fee": `)
+  }
+}
+
+test "a fixed fee of 1.250 is refused with the way to write it" {
+  written = each("1.250", "1.000", `"1\u002e25\u0030"`)
+  expect refusal(`"remainder"`, with_fixed_fee(written))
+    .starts_with(`"fixed_fee": has three digits after its point`)
+  expect refusal(`"remainder"`, `"fixed\u005ffee": 1.250, "remainder"`).contains("three digits")
+}
+
+test "a fixed fee that couldn't mean thousands may have trailing zeros" {
+  expect ["0.500", `"0.500"`, "0.000", "1.2500"].map(written => read_fixed_fee(written))
+    == [0.50, 0.50, 0, 1.25]
+}
+
 test "a schedule in days counts from the sale" {
   schedule = Schedule.days(Intervals { first: 31, then: 30 })
   expect schedule.date_of(date("2027-01-07"), 1) == date("2027-02-07")

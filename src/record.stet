@@ -7,8 +7,7 @@ import ./deposits { Deposit }
 import ./money { Amount, Percent }
 import ./payout { SaleId }
 import ./split { Count }
-
-const digits = ascii_set("0123456789")
+import ./thousands
 
 // The bank's figures for one installment. Those that it didn't record are left out.
 pub data Line {
@@ -80,23 +79,11 @@ fn refuse_null_sales(list: json.Node) {
   }
 }
 
-// 1.250 is over a thousand reais to a Brazilian. Once it's decoded, it can't be told from 1.25.
 fn refuse_thousands(list: json.Node, amount_names: [Str]) {
   :list(items) = list.value() else return
   for item in items {
-    for name in amount_names {
-      amount = item.at(name)
-      if amount.value() is :number(written) | :text(written) and has_three_places(written) {
-        fail amount.error(
-          "has three digits after its point, so it could mean thousands. Write it with no thousands separator and two decimal places, as in 1250.00 or 1.25"
-        )
-      }
-    }
+    for name in amount_names { thousands.refuse(item.at(name)) }
   }
-}
-
-fn has_three_places(number: Str) -> Bool {
-  number.cut('.') is (_, some(fraction)) and fraction.skip(0, digits) == 3
 }
 
 // Whether this day is in the statement's period.
