@@ -94,7 +94,7 @@ fn describe_installment(
   for note in date_notes(installment, calendar) { text += "    {note}\n" }
 
   text += row(width, " ", installment.gross, "share of the sale")
-  text += row(width, "-", installment.fee, "card fee, {percent(installment.fee_percent)}")
+  text += row(width, "-", installment.fee, describe_fee(installment))
   if installment.days_early() > 0 {
     rate = "{percent(installment.discount_percent)} a month"
     basis = "{reais(installment.after_fee())} for {days(installment.days_early())}"
@@ -102,6 +102,15 @@ fn describe_installment(
   }
 
   text + row(width, "=", installment.net(), "net")
+}
+
+fn describe_fee(installment: Installment) -> Text {
+  rate = "card fee, {percent(installment.fee_percent)}"
+  if installment.fixed_fee > 0 {
+    "{rate} plus a fixed {reais(installment.fixed_fee)}"
+  } else {
+    rate
+  }
 }
 
 fn date_notes(installment: Installment, calendar: Calendar) -> List<Text> {

@@ -163,7 +163,7 @@ fn expected_terms(payout: Payout) -> List<Phrases> {
   lines
 }
 
-fn expected_installment(it: Installment, sale: Sale) -> List<Phrases> {
+fn expected_installment(it: Installment, sale: Sale, fixed_fee: Amount) -> List<Phrases> {
   is_early = it.paid_on < it.due_on
   var lines: List<Phrases> = [["Installment", "{it.number} of {sale.installments}"]]
   if sale.id is some(id) {
@@ -182,7 +182,9 @@ fn expected_installment(it: Installment, sale: Sale) -> List<Phrases> {
   }
 
   lines.push([reais(it.gross), "share"])
-  lines.push(["-", reais(it.fee), "card fee", percent(it.fee_percent)])
+  var fee_line: Phrases = ["-", reais(it.fee), "card fee", percent(it.fee_percent)]
+  if it.number == 1 and fixed_fee > 0 { fee_line += ["plus a fixed", reais(fixed_fee)] }
+  lines.push(fee_line)
   if is_early {
     gained = days(it.due_on.day_number() - it.paid_on.day_number())
     basis = reais(it.gross - it.fee)
@@ -201,7 +203,7 @@ fn expected_deposits(payout: Payout, on: Date?) -> List<Phrases> {
       for it in payout.installments.filter(
         it => it.paid_on == deposit.date and it.sale == sale.id
       ) {
-        lines += expected_installment(it, sale)
+        lines += expected_installment(it, sale, payout.contract.fixed_fee)
       }
     }
   }
