@@ -104,6 +104,8 @@ pub fn rebuild_all(sales: Sales, contract: Contract, calendar: Calendar) -> Payo
       fail RefusedSale { id: sale.id else panic("each of the Sales has an id"), problem }
     }
 
+    prove rebuild(sale, contract, calendar) returns alone and alone.installments == own
+    prove installments_alone(sale, contract, calendar) == own
     starts[sale.id] = installments.size
     installments.append(own)
   }

@@ -147,6 +147,9 @@ pub fn rebuild(sale: Sale, contract: Contract, calendar: Calendar) -> Payout fai
     every problem: Problem { not has_problem(sale, contract, calendar, problem) }
   }
 
+  // Nobody is refused over a fixed fee that their contract doesn't have.
+  claim if fails problem { problem != :fixed_fee_too_large or contract.fixed_fee > 0 }
+
   // No deposit is dated on a weekend or a listed holiday.
   claim if succeeds {
     every deposit in result.deposits {
@@ -186,6 +189,43 @@ pub fn rebuild(sale: Sale, contract: Contract, calendar: Calendar) -> Payout fai
     installments,
     starts,
   }
+}
+
+// A sale's card fees come to just one fixed fee more than they would without it, however many
+// installments it has and whenever they're paid.
+pub proof fn fixed_fee_is_charged_once(sale: Sale, contract: Contract, calendar: Calendar) {
+  claim if rebuild(sale, contract, calendar) returns charged
+      and rebuild(sale, Contract { ..contract, fixed_fee: 0 }, calendar) returns plain {
+    charged.installments.sum(installment => installment.fee.units)
+      == plain.installments.sum(installment => installment.fee.units) + contract.fixed_fee.units
+  }
+
+  if rebuild(sale, contract, calendar) returns charged
+      and rebuild(sale, Contract { ..contract, fixed_fee: 0 }, calendar) returns plain {
+    prove every i in 0..sale.installments {
+      charged.installments[i].fee.units
+        == plain.installments[i].fee.units + if i == 0 { contract.fixed_fee.units } else { 0 }
+    } by {
+      same_percentage_fee(charged.installments[i], plain.installments[i], contract.rounding)
+    }
+
+    only_first_fee_differs(charged.installments, plain.installments)
+  }
+}
+
+// There's only one way to round the percentage on a share.
+proof fn same_percentage_fee(a: Installment, b: Installment, rounding: Rounding) {
+  require a.gross == b.gross, a.fee_percent == b.fee_percent
+  require has_rounded_percentage(a, rounding), has_rounded_percentage(b, rounding)
+  claim a.fee.units - a.fixed_fee.units == b.fee.units - b.fixed_fee.units
+}
+
+proof fn only_first_fee_differs(a: [Installment], b: [Installment]) {
+  require 0 < a.size == b.size, every i in 1..a.size { a[i].fee == b[i].fee }
+  claim a.sum(installment => installment.fee.units) - a[0].fee.units
+    == b.sum(installment => installment.fee.units) - b[0].fee.units
+
+  if a.size > 1 { only_first_fee_differs(a[..a.size - 1], b[..b.size - 1]) }
 }
 
 fn deposits_of(installments: [Installment]) -> List<Deposit> {
@@ -407,11 +447,16 @@ spec fn days_gained(sale: Sale, contract: Contract, calendar: Calendar, number: 
 }
 
 spec fn has_right_fee(installment: Installment, sale: Sale, contract: Contract) -> Bool {
-  exact_fee = installment.gross.units * installment.fee_percent.units
-  fixed = if installment.number == 1 { contract.fixed_fee.units } else { 0 }
   contract.fee_percent(sale.installments) == installment.fee_percent
-    and installment.fixed_fee.units == fixed
-    and money.is_rounded(installment.fee.units - fixed, exact_fee, 100 * 10_000, contract.rounding)
+    and installment.fixed_fee == (if installment.number == 1 { contract.fixed_fee } else { 0 })
+    and has_rounded_percentage(installment, contract.rounding)
+}
+
+// Apart from its fixed part, the fee is the rate on the whole share.
+spec fn has_rounded_percentage(installment: Installment, rounding: Rounding) -> Bool {
+  charged = installment.fee.units - installment.fixed_fee.units
+  exact = installment.gross.units * installment.fee_percent.units
+  money.is_rounded(charged, exact, 100 * 10_000, rounding)
 }
 
 spec fn has_right_due_date(
