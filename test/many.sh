@@ -60,3 +60,13 @@ expect_difference() {
 expect_difference 's/"S19995"/"S20000"/; t
   s/"S20000"/"S19995"/' 'the share of the sale of installment 1 of sale S19995'
 expect_difference 's/"S/"T/' 'the entry for installment 1 of sale T1'
+
+# Under a contract with a fixed fee, the same bank has overpaid each sale by just that much.
+sed 's/"remainder"/"fixed_fee": 0.50, &/' contract.json > fixed.json
+mv fixed.json contract.json
+code=0
+check --record bank.json > out || code=$?
+test "$code" = 1
+test "$(grep -c 'card fee, 2% plus a fixed R\$ 0,50$' out)" = 20000
+grep -q 'First difference: the card fee of installment 1 of sale S1$' out
+tail -n 1 out | grep -q 'which is R\$ 10.000,00 '
