@@ -49,10 +49,15 @@ with a total above R$ 92.233.720.368.547.758,07, is refused too.
 | Name | Meaning |
 |-|-|
 | `fees` | The fee table. Each band has the `percent` for sales of `from` to `to` installments. |
+| `fixed_fee` | Reais charged once on each sale, in installment 1's card fee, as in 0.50. The default is 0. |
 | `remainder` | Where leftover centavos go: `first`, `last`, or `spread` one each from the first. |
 | `schedule` | `{"type": "days", "first": 30, "then": 30}`, the default, or `{"type": "monthly"}`. |
 | `rounding` | For fees and discounts: `half_up`, the default, `half_even` or `down`. |
 | `early_percent_per_month` | Simple interest, by the day, on a 30-day month. Needed only for early payment. |
+
+A sale is refused if the fixed fee would make installment 1's card fee more than its share. A
+`fixed_fee` is refused if it's negative, has a fraction of a centavo, or could mean thousands, as
+1.250 could.
 
 **The holiday calendar** has a date on each line, with an optional name. A line that starts with #
 is a comment. Each day needs its own line, so "2027-02-08 e 09/02 Carnaval" is refused. But a second
@@ -77,10 +82,11 @@ Others are compared if they're listed, and are otherwise counted as not checked.
 
 The steps are compared in this order, each on every installment before the next: which installments
 there are, `gross`, `fee_percent`, `fee`, `due_on`, `paid_on`, `days_early`, `discount_percent`,
-`discount`, `net`, and then each day's total deposit.
+`discount`, `net`, and then each day's total deposit. `fee` is the whole card fee, with any fixed
+part, and `fee_percent` is the fee table's rate.
 
-An amount with exactly three digits after its point is refused, since 1.250 could mean R$ 1.250,00
-or R$ 1,25. Write 1250, 1250.00 or 1.25.
+A record's amount with exactly three digits after its point is refused, since 1.250 could mean
+R$ 1.250,00 or R$ 1,25. Write 1250, 1250.00 or 1.25.
 
 ## The library
 
@@ -111,7 +117,8 @@ pass them to `payout.Sales.of`, which returns none unless they can go together.
 
 For figures in place of words, read `rebuilt.installments` and `rebuilt.deposits`, and call
 `comparison.first_difference` and `comparison.shortfall`. Finding no difference means that the record
-agrees only if `comparison.has_figure_to_compare` is true. Otherwise `verdict.of` fails.
+agrees only if `comparison.has_figure_to_compare` is true. Otherwise `verdict.of` fails. An
+installment's `fee` is its whole card fee, and its `fixed_fee` is the fixed part of that.
 
 ## What's proved
 
@@ -132,7 +139,10 @@ The proofs take Stet's own library on trust, including its dates and how it spli
 **A payout**
 
 - The installments add up to the sale to the centavo, with the remainder where the contract says.
-- Each card fee is the fee table's rate on its installment, rounded as the contract says.
+- Each card fee is the fee table's rate on its installment, rounded as the contract says. The
+  contract's fixed fee is added to installment 1's, and to no other.
+- A sale's card fees come to exactly one fixed fee more than they would without it, however many
+  installments it has and whenever they're paid.
 - Each installment is scheduled for the day that the contract's days or months give.
 - Only an installment that was asked for early, and is paid before its due date, bears a discount.
   It's the contract's rate for the days gained, on what's left after the card fee.
@@ -141,9 +151,10 @@ The proofs take Stet's own library on trust, including its dates and how it spli
 - Each day with a payment has one deposit, which is the net of the installments paid on that day.
   Deposits, fees and discounts add up to the sale, and none of them is negative.
 - Given enough memory, a sale gets its payout unless it has one of these problems. Then it's refused,
-  and the reason is true: no fee band, a payment after the year 9999, an early payment with no rate,
-  a discount of over 100%, or a request that's before the sale, overlaps another or names an
-  installment that the sale doesn't have.
+  and the reason is true: no fee band, a fixed fee that installment 1 can't bear, a payment after
+  the year 9999, an early payment with no rate, a discount of over 100%, or a request that's before
+  the sale, overlaps another or names an installment that the sale doesn't have. A contract with no
+  fixed fee never has a sale refused over one.
 
 **Many sales**
 
@@ -199,14 +210,16 @@ of any input but the calendar.
 - That `--on` shows and totals the right deposit, and the count of installments outside a statement.
 - That the command passes on the file that each option names, unchanged, on generated sales.
 - Reading sales, a contract, a record and the options, and which of those are refused. Generated
-  records have each of their amounts written in turn with three digits after its point.
+  records have each of their amounts written in turn with three digits after its point, and so
+  does a fixed fee.
+- That a report under a contract with no fixed fee doesn't mention one.
 - That another project can add the library and run the examples above.
 - That 20000 sales in 12 installments, with a full record, are checked in seconds.
 - By examples alone: the exit code for a mistyped option, the wording of refusals, holidays' names,
   the reasons why a date moved, and which figures a record left out.
 
 Beside the proofs, whole payouts are compared with a plain model, on generated sales that have
-several fee bands and requests for several installments, alone and together.
+several fee bands, a fixed fee and requests for several installments, alone and together.
 
 ## What's checked at run time
 
