@@ -35,7 +35,8 @@ totals only that day's deposit. It never changes the warnings, the comparison or
 
 ## The files
 
-examples/ has one of each. Dates are written as 2027-01-20, and numbers in JSON have a decimal point.
+examples/ has one of each. They have to be in UTF-8, so a calendar that's saved in Latin-1 with an
+accented name is refused. Dates are written as 2027-01-20, and numbers in JSON have a decimal point.
 
 **The sales** start with the header `id;date;amount;installments;early`, and every line has those
 five fields, unquoted. Values are written as in the options, with spaces between early requests. An
@@ -122,17 +123,19 @@ installment's `fee` is its whole card fee, and its `fixed_fee` is the fixed part
 
 ## What's proved
 
-The proofs take Stet's own library on trust, including its dates and how it splits text into lines.
+The proofs are about figures. Putting those into words is only tested, and so is reading the values
+in the options and in every file but the calendar. The proofs also take Stet's own library on trust,
+including its dates and how it splits text into lines.
 
 **The holiday calendar**
 
-- Every date that's written as 2027-02-09, anywhere outside a comment, is kept as a holiday, or else
-  the file is refused.
-- A line is refused if its name has a number from 1 to 31 other than its own day, or has its own day
-  twice. That's any number of one or two digits, unless it's followed by a point and exactly three
-  more, as in "Lei 14.759".
-- Every holiday comes from the start of a line. A file is refused only if it has a bad line, and the
-  first of those is named. A date and a name with no second date or day make a good line.
+- Every date in the form 2027-02-09, anywhere outside a comment, is kept as a holiday, or else the
+  file is refused. Every holiday is a date that starts a line.
+- A line is refused if the holiday's name has a day other than its own, or has its own day twice. A
+  day is a number from 1 to 31, in one or two digits. The 14 in "Lei 14.759" isn't one.
+- A calendar in UTF-8 is refused only if it has a bad line, and the first of those is named. A good
+  line is blank, a comment or a date. The date may be followed by a space and a name that has no
+  second date or day.
 - An explanation ends with a warning whenever a due date or a payment is later than the calendar
   reaches. Which warning it is, and that there's no needless one, is only tested.
 
@@ -150,57 +153,62 @@ The proofs take Stet's own library on trust, including its dates and how it spli
   next business day, and no installment is paid before the sale or after its due date.
 - Each day with a payment has one deposit, which is the net of the installments paid on that day.
   Deposits, fees and discounts add up to the sale, and none of them is negative.
-- Given enough memory, a sale gets its payout unless it has one of these problems. Then it's refused,
-  and the reason is true: no fee band, a fixed fee that installment 1 can't bear, a payment after
-  the year 9999, an early payment with no rate, a discount of over 100%, or a request that's before
-  the sale, overlaps another or names an installment that the sale doesn't have. A contract with no
-  fixed fee never has a sale refused over one.
+- A sale is refused if it has one of these problems, and the reason that's given is true. Any other
+  sale gets its payout, given enough memory.
+  - The fee table has no band for it.
+  - The contract has a fixed fee, and installment 1 is too small for it.
+  - A due date is after the year 9999.
+  - An installment is paid early, and the contract has no rate for that or the discount is over 100%.
+  - An early request is before the sale, overlaps another or names an installment that the sale
+    doesn't have.
 
 **Many sales**
 
 - A sales file that's accepted gives as many sales as it has lines, apart from its header and blank
-  lines. That each sale has its own line's values is only tested.
+  lines. That they keep the file's order, each with its own line's values, is only tested.
 - Each day's deposit is exactly the sum of what the sales would each be paid that day alone.
 - The installments are just those that each sale would have alone, in the sales' order and then by
   number. So all that's proved of one sale's installments holds for them.
 - Each day with a payment has one deposit, and none is on a weekend or a listed holiday. Deposits,
   fees and discounts add up to the sales.
-- Given enough memory, sales that were read get their payout unless one would be refused alone. Then
-  the id and the reason are true. That it's the first such sale is only tested.
+- If any sale would be refused alone, they're all refused, with that sale's id and a true reason.
+  Otherwise they get their payout, given enough memory. That the first such sale is the one named is
+  only tested.
 
 **A comparison**
 
-- A record is only found to agree if it lists each installment once, every figure that it gives
-  matches, and so does each day's total deposit, as far as it has those lists. The early-payment
-  rate on an installment that isn't early is exempt. Of many sales, an installment that's paid
-  outside the period may be left out. A line is compared with its own sale's installment, so
-  mistakes in lines can't cancel out.
-- A record is never said to agree unless it has a list of deposits, or a figure that was compared.
-  An installment's sale and number don't count, and nor does that exempt rate.
-- A statement has to have the deposits of its period, with its first and last day, and no others.
+- A record agrees only if every figure that it gives matches, apart from an early-payment rate on an
+  installment that isn't early. A figure that it leaves out isn't checked.
+- If it lists installments, it agrees only if each is there just once. With many sales, those that
+  are paid outside the statement's period may be left out.
+- Each listed installment is compared with its own sale's, so mistakes in their figures can't cancel
+  out. Deposits are compared only by each day's total, so they alone won't show such mistakes.
+- If it lists deposits, it agrees only if each day of the period, including the first and the last,
+  has the right total.
+- A record never agrees unless it has a list of deposits, or an installment's figure that was
+  compared. An empty list counts, even for a period in which nothing was due.
 - A record is refused if an installment has `sale` for a single sale, or lacks it for many.
-- A difference that's named is at a step that really differs, and no earlier step does. An
-  installment that's named as missing, repeated or extra really is. The rebuilt and the recorded
-  figure are each side's own. The order of the record's lists doesn't change what's named.
-- Ties go to the earlier sale, and then the lower number. Of wrong entries, one for an unknown sale
-  comes first, by id and number, then a number that its sale doesn't have, and then the rest.
-- The shortfall is the deposits that the record should have, less those that it has.
+- The step that's named really differs, and no earlier step does. That an installment's steps, from
+  `gross` to `net`, come in the order given under "The files" is only tested.
+- The rebuilt and the recorded figure are each side's own. An installment that's named as missing,
+  repeated or extra really is.
+- If several installments differ at that step, the one named is the first by the order of the sales,
+  and then by number. The order of the record's lists plays no part.
+- Of several wrong entries in the list, one for an unknown sale is named first, by id and number.
+  Next is a number that its sale doesn't have, and then one that's missing or repeated.
+- The shortfall is what should have been deposited in the period, less the record's deposits.
 - The verdict opens with "Every figure in the record agrees" if there's no difference, and otherwise
   with "First difference".
 
 **The command**
 
-- A report opens with the explanation of a payout that's rebuilt from the options or a sales file,
-  and from a contract and a calendar that were accepted. That's the payout that the record is
-  compared with, whatever `--on` says.
-- A report ends with the verdict, if a record was given. The command exits with 1 only if a
-  difference was found, and never with 0 if one was. It gives either code for a report only after
-  printing all of it, and exits with 2 if a sale or a file is refused.
+- A report opens by explaining a payout, which is rebuilt only from inputs that were accepted. The
+  record is compared with that same payout, whatever `--on` says.
+- If a record was given, the report ends with the verdict.
+- The command exits with 1 only if a difference was found, and never with 0 if one was. A report
+  that ends with either code was printed in full. A refused sale or file gives 2.
 - Unless a closed pipe ends it, it exits with 3 exactly when writing its output fails, whether that's
   a report or the help.
-
-These proofs stop at the figures. Turning them into text is only tested, and so is reading the values
-of any input but the calendar.
 
 ## What's only tested
 
@@ -210,8 +218,7 @@ of any input but the calendar.
 - That `--on` shows and totals the right deposit, and the count of installments outside a statement.
 - That the command passes on the file that each option names, unchanged, on generated sales.
 - Reading sales, a contract, a record and the options, and which of those are refused. Generated
-  records have each of their amounts written in turn with three digits after its point, and so
-  does a fixed fee.
+  amounts with three digits after the point are tried in each place in a record, and as a fixed fee.
 - That a report under a contract with no fixed fee doesn't mention one.
 - That another project can add the library and run the examples above.
 - That 20000 sales in 12 installments, with a full record, are checked in seconds.
