@@ -325,11 +325,16 @@ spec fn total_owed(payout: Payout, record: Record) -> Int {
   })
 }
 
-// Whether the record gives a figure that could have differed. An installment's number isn't one,
-// and nor is the early-payment rate of an installment that's paid on time.
+// Whether the record gives a figure that could have differed. An empty list of deposits says that
+// nothing was paid, which is a figure only if something was owed.
 pub spec fn gives_figure(payout: Payout, record: Record) -> Bool {
-  if record.deposits is not none { return true }
+  (record.deposits is some(recorded) and (recorded.size > 0 or total_owed(payout, record) > 0))
+    or gives_installment_figure(payout, record)
+}
 
+// An installment's number isn't a figure, and nor is the early-payment rate of one that's paid on
+// time.
+pub spec fn gives_installment_figure(payout: Payout, record: Record) -> Bool {
   record.installments is some(lines) and any line in lines {
     any ours in payout.installments { is_for(line, ours) and line_gives_figure(ours, line) }
   }

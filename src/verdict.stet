@@ -50,6 +50,13 @@ pub fn of(payout: Payout, record: Record) -> Verdict fails NothingToCompare | Wr
   // They're never told so of a record that gave nothing to compare.
   claim if succeeds and result.difference is none { comparison.gives_figure(payout, record) }
 
+  // Whatever its period, a record can't agree by saying nothing. The bank wrote down a deposit, or
+  // a figure of one of the merchant's installments.
+  claim if succeeds and result.difference is none {
+    (record.deposits is some(recorded) and recorded.size > 0)
+      or comparison.gives_installment_figure(payout, record)
+  }
+
   // A record is refused unless its installments name their sales just if the payout's do.
   claim (fails WrongForm(_))
     == (record.installments is some(lines) and any line in lines {
