@@ -2,11 +2,14 @@
 
 ## Open questions
 
-1. **What happens if installment 1 is too small for the fixed fee,** as with R$ 3,00 in 12
+1. **Should an empty statement agree if its period's only rebuilt deposits are of R$ 0,00,** as when
+   the fixed fee takes all of installment 1? Such a period has a deposit, but nothing was owed in it,
+   so rule 11 refuses the statement. One that lists the deposit of R$ 0,00 agrees.
+2. **What happens if installment 1 is too small for the fixed fee,** as with R$ 3,00 in 12
    installments and a fee of R$ 0,50? Taking it would make a deposit negative, against rule 5, so the
    sale is refused, and with it any sales file that it's in. The bank might instead cap the fee, or
    take the rest from later installments.
-2. **Should a `fixed_fee` of 1.250 be refused?** It's a whole number of centavos, but could mean
+3. **Should a `fixed_fee` of 1.250 be refused?** It's a whole number of centavos, but could mean
    thousands, so rule 12 refuses it. 0.500 couldn't, and is accepted, though a record refuses it.
 
 ## Rules that must always hold
@@ -26,7 +29,8 @@
 9. The figures in the report are my payout's, and its verdict, shortfall and exit code follow from
    the comparison.
 10. I'm warned whenever one of my due dates or payments is later than my calendar reaches.
-11. I'm never told that a record agrees when it gave nothing to compare.
+11. I'm never told that a record agrees when it gave nothing to compare. An empty list of deposits
+    gives nothing if I was owed nothing in its period.
 12. An amount that could be meant as thousands of reais is never read as a few reais.
 13. Each day's deposit is exactly the sum of what my sales would each be paid that day alone: none
     is lost, counted twice or changed by another.
@@ -50,6 +54,8 @@
 - A record's early-payment rate on an installment that's paid on time is ignored, whatever it is,
   since it moves no money. A record with no other figure is refused, for one sale or many, unless it
   lists the wrong installments, which is named as a difference.
+- A record with nothing to compare is refused over its period only if it has `deposits`. Without
+  them, it doesn't say that nothing was paid, so the reason is the figures that it lacks.
 - Fees are compared before dates, so a record with both wrong is said to differ at the fee.
 - A requested early date moves to a business day first. If that's on or after the due date, the
   installment is paid on its due date with no discount, and the report says why.

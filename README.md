@@ -75,7 +75,8 @@ complete. For a statement that covers only some days, give its first as `deposit
 as `deposits_through`. An end that's left out is open, and a deposit outside the period is refused.
 An installment needs only its `number`, and the report lists the figures that were left out. But a
 record with no `deposits` is refused unless some installment has a figure to compare. An empty
-`deposits` says that nothing was paid.
+`deposits` says that nothing was paid. If nothing was owed in its period either, as when its year is
+mistyped, it's refused in the same way, unless a wrong list of installments is named as a difference.
 
 With `--sales`, every installment also needs `sale`, its sale's id as text, which is otherwise
 refused. The list then has to have only the installments whose rebuilt payment is in the period.
@@ -185,8 +186,8 @@ including its dates and how it splits text into lines.
   out. Deposits are compared only by each day's total, so they alone won't show such mistakes.
 - If it lists deposits, it agrees only if each day of the period, including the first and the last,
   has the right total.
-- A record never agrees unless it has a list of deposits, or an installment's figure that was
-  compared. An empty list counts, even for a period in which nothing was due.
+- A record never agrees unless it lists a deposit, or has an installment's figure that was compared.
+  It's refused for having nothing to compare only if it has neither, and no difference was found.
 - A record is refused if an installment has `sale` for a single sale, or lacks it for many.
 - The step that's named really differs, and no earlier step does. That an installment's steps, from
   `gross` to `net`, come in the order given under "The files" is only tested.

@@ -148,7 +148,10 @@ pub fn first_difference(payout: Payout, record: Record) -> Difference? {
 pub fn has_figure_to_compare(payout: Payout, record: Record) -> Bool {
   claim result == gives_figure(payout, record)
 
-  if record.deposits is not none { return true }
+  if record.deposits is some(recorded) {
+    is_owed = payout.deposits.any(deposit => deposit.amount > 0 and record.reaches(deposit.date))
+    if is_owed or not recorded.is_empty() { return true }
+  }
 
   record.installments is some(lines) and lines.any(line => {
     payout.position(line.sale, line.number) is some(at)
@@ -325,10 +328,16 @@ spec fn total_owed(payout: Payout, record: Record) -> Int {
   })
 }
 
+spec fn is_anything_owed(payout: Payout, record: Record) -> Bool {
+  any deposit in payout.deposits {
+    deposit.amount > 0 and not is_outside_statement(deposit.date, record)
+  }
+}
+
 // Whether the record gives a figure that could have differed. An empty list of deposits says that
 // nothing was paid, which is a figure only if something was owed.
 pub spec fn gives_figure(payout: Payout, record: Record) -> Bool {
-  (record.deposits is some(recorded) and (recorded.size > 0 or total_owed(payout, record) > 0))
+  (record.deposits is some(recorded) and (recorded.size > 0 or is_anything_owed(payout, record)))
     or gives_installment_figure(payout, record)
 }
 

@@ -8,12 +8,15 @@ import ./wording { day, days, percent, reais }
 
 pub data Verdict { difference: Difference?, text: Text }
 
-// A Record always has a figure, but it may have only rates that the payout makes no use of.
-pub data NothingToCompare {}
+// A Record always has a figure or a list of deposits, but they may say nothing about this payout.
+pub type NothingToCompare = only_ignored_rates | empty_period
 
 pub NothingToCompare is Shown {
   fn text(self) -> LogLine {
-    "has no figure to compare, since an early-payment rate is ignored on an installment that's paid on time"
+    match self {
+      :only_ignored_rates => "has no figure to compare, since an early-payment rate is ignored on an installment that's paid on time"
+      :empty_period => "has no figure to compare, since nothing was due or paid in its period"
+    }
   }
 }
 
@@ -73,7 +76,8 @@ pub fn of(payout: Payout, record: Record) -> Verdict fails NothingToCompare | Wr
 
   difference = comparison.first_difference(payout, record)
   if difference is none and not comparison.has_figure_to_compare(payout, record) {
-    fail NothingToCompare {}
+    if record.deposits is none { fail NothingToCompare.only_ignored_rates }
+    fail NothingToCompare.empty_period
   }
 
   var text = "Comparison with the bank's record\n"

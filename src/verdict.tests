@@ -76,7 +76,7 @@ test "an early-payment rate is a figure to compare only on an early installment"
 
   on_time =
     `{"installments": [{"number": 1, "discount_percent": 1.99}, {"number": 2}, {"number": 3}]}`
-  expect lines_for(on_time) fails NothingToCompare {}
+  expect lines_for(on_time) fails NothingToCompare(:only_ignored_rates)
   expect lines_for(on_time.replace(`, {"number": 3}`, ""))[0]
     == "First difference: the entry for installment 3"
 }
@@ -94,9 +94,48 @@ test "installments name their sales if there are many, and otherwise can't" {
 
 test "a record of many sales that has only ignored rates is refused" {
   only = `{"deposits_from": "2027-03-01", "installments": [{"sale": "C-9", "number": 2, FIGURE}]}`
-  expect bundle_lines_for(only.replace("FIGURE", `"discount_percent": 5`)) fails NothingToCompare {}
+  expect bundle_lines_for(only.replace("FIGURE", `"discount_percent": 5`)) fails NothingToCompare(
+    :only_ignored_rates
+  )
   expect bundle_lines_for(only.replace("FIGURE", `"discount": 0`))[0]
     == "Every figure in the record agrees."
+}
+
+// A statement for days on which none of the sample sales is paid.
+const quiet_days =
+  `{"deposits_from": "2027-01-21", "deposits_through": "2027-02-09", "deposits": []`
+
+test "an empty statement is compared as soon as its period has a deposit" {
+  expect lines_for(quiet_days + "}") fails NothingToCompare(:empty_period)
+  expect lines_for(quiet_days.replace("01-21", "01-20") + "}")[0]
+    == "First difference: the deposit on Wed 2027-01-20"
+  expect lines_for(quiet_days.replace("02-09", "02-10") + "}")[0]
+    == "First difference: the deposit on Wed 2027-02-10"
+}
+
+test "a deposit that's listed is compared, even if nothing was due" {
+  listed = quiet_days.replace("[]", `[{"date": "2027-02-01", "amount": AMOUNT}]}`)
+  expect lines_for(listed.replace("AMOUNT", "0"))[0] == "Every figure in the record agrees."
+  expect lines_for(listed.replace("AMOUNT", "0.01"))[0]
+    == "First difference: the deposit on Mon 2027-02-01"
+}
+
+test "an empty statement isn't saved by an ignored rate, but a wrong list is still named" {
+  rate = quiet_days + `, "installments": [{"sale": "B2", "number": 1, "discount_percent": 5}]}`
+  expect bundle_lines_for(rate) fails NothingToCompare(:empty_period)
+  expect bundle_lines_for(rate.replace("B2", "Z9"))[0]
+    == "First difference: the entry for installment 1 of sale Z9"
+  expect lines_for(quiet_days + `, "installments": []}`)[0]
+    == "First difference: the entry for installment 1"
+}
+
+test "an empty statement doesn't agree just because its period has a deposit of nothing" {
+  centavo = payout.rebuild(payout.Sale { ..samples.sale(), amount: 0.01 }, terms(), holidays())
+  expect centavo.deposits.map(deposit => deposit.amount) == [0.01, 0, 0]
+  expect of(centavo, Record {
+    deposits: [],
+    deposits_from: centavo.deposits[1].date,
+  }) fails NothingToCompare(:empty_period)
 }
 
 fn expect_true_verdict(rebuilt: Payout, seed: u64) {
