@@ -236,7 +236,13 @@ fn expect_own_report(options: Str, rebuilt: payout.Payout, seed: u64, on: Date? 
   write_file("contract.json", json.encode(rebuilt.contract))
   write_file("holidays.txt", rebuilt.calendar.holidays.map((date, _) => "{date}\n").join(""))
   write_file("bank.json", json.encode(books.record))
-  expect run_command("{options} {files} --record bank.json") == CommandResult {
+  result = run_command("{options} {files} --record bank.json")
+  if books.are_blank() {
+    expect result == refused(empty_period)
+    return
+  }
+
+  expect result == CommandResult {
     exit_code: if books.mistake is none { 0 } else { 1 },
     stdout: "{explanation.explain(rebuilt, on)}\n{verdict.of(rebuilt, books.record).text}",
   }

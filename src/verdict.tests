@@ -140,6 +140,11 @@ test "an empty statement doesn't agree just because its period has a deposit of 
 
 fn expect_true_verdict(rebuilt: Payout, seed: u64) {
   books = bank.keep_books(rebuilt, seed)
+  if books.are_blank() {
+    expect of(rebuilt, books.record) fails NothingToCompare(:empty_period)
+    return
+  }
+
   var expected: List<Text> = if books.mistake is some(mistake) {
     [
       "First difference: {mistake.subject}",
