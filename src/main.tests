@@ -415,6 +415,8 @@ test "one day's statement agrees, and what's outside it isn't checked" with scen
         -    R$ 12,01  early-payment discounts
         = R$ 1.171,26  deposited
 
+    On Wed 2027-02-10 the bank deposited R$ 1.171,26, which is the right total.
+
     Comparison with the bank's record
       Every figure in the record agrees.
       The bank's deposits come to R$ 1.171,26, which is the right total.
@@ -450,6 +452,8 @@ test "mistakes that cancel out are found, whichever day is shown" with scenarios
         -     R$ 9,97  card fees
         -    R$ 10,08  early-payment discounts
         =   R$ 313,28  deposited
+
+    Warning: the record's deposits don't cover Wed 2027-01-20, so that day's total wasn't checked.
 
     Comparison with the bank's record
       First difference: the card fee of installment 1 of sale B3
@@ -488,6 +492,8 @@ test "a sale that the bank left out of a deposit is named" with scenarios {
         -    R$ 12,01  early-payment discounts
         = R$ 1.171,26  deposited
 
+    On Wed 2027-02-10 the bank deposited R$ 927,24, which is R$ 244,02 short.
+
     Comparison with the bank's record
       First difference: the entry for installment 1 of sale B3
         Rebuilt:  listed once
@@ -523,6 +529,8 @@ test "a day with no deposit keeps the warning and the comparison" with scenarios
     No deposit on Tue 2027-02-09.
 
     Warning: the calendar lists no holidays after 2027-02-09, so dates and discounts may be wrong.
+
+    Warning: the record's deposits don't cover Tue 2027-02-09, so that day's total wasn't checked.
 
     Comparison with the bank's record
       First difference: the entry for installment 1 of sale c-9
@@ -794,6 +802,8 @@ test "a statement agrees if each sale bears its own fixed fee" with scenarios {
         -    R$ 12,01  early-payment discounts
         =   R$ 926,07  deposited
 
+    On Wed 2027-02-10 the bank deposited R$ 926,07, which is the right total.
+
     Comparison with the bank's record
       Every figure in the record agrees.
       The bank's deposits come to R$ 926,07, which is the right total.
@@ -855,5 +865,114 @@ test "a sale whose installment 1 can't bear the fixed fee is refused" with scena
 
     write_file("sales.csv", "{samples.sales_text}\nK77;2027-01-07;3,00;6;")
     expect run_command(many) == refused("sale K77: {reason}")
+  })
+}
+
+const two_sales = """
+  id;date;amount;installments;early
+  A17;2027-01-07;1.000,00;3;2:2027-01-20 3:2027-02-10
+  B2;2027-01-11;250,00;1;
+  """
+
+// Expects one day's report to be its explanation, and then this ending.
+fn expect_day(listed: Str, on: Str, recorded: Str, exit_code: u8, ending: Str) {
+  write_terms(`"remainder": "first"`)
+  write_file("sales.csv", listed)
+  write_file("bank.json", recorded)
+  explained = run_command("{many} --on {on}").stdout.trim_end()
+  expect_report("{many} --on {on} --record bank.json", exit_code, [explained, ending])
+}
+
+test "a day outside the statement is said not to be checked" with scenarios {
+  recorded = `
+    {"deposits_from": "2027-02-10", "deposits_through": "2027-02-10",
+     "deposits": [{"date": "2027-02-10", "amount": 878.74}]}
+    `
+
+  ending = """
+    Warning: the record's deposits don't cover Wed 2027-01-20, so that day's total wasn't checked.
+
+    Comparison with the bank's record
+      Every figure in the record agrees.
+      The bank's deposits come to R$ 878,74, which is the right total.
+      Not in the record, so not checked: installments, deposits before Wed 2027-02-10.
+    """
+
+  with_tool(() => expect_day(two_sales, "2027-01-20", recorded, 0, ending))
+}
+
+test "a day's right total is told apart from another day's shortfall" with scenarios {
+  recorded = `{"deposits": [{"date": "2027-02-10", "amount": 878.74}]}`
+  ending = """
+    On Wed 2027-02-10 the bank deposited R$ 878,74, which is the right total.
+    The comparison below covers other days too.
+
+    Comparison with the bank's record
+      First difference: the deposit on Wed 2027-01-20
+        Rebuilt:  R$ 313,28
+        Recorded: R$ 0,00
+      The bank's deposits come to R$ 878,74, which is R$ 313,28 short.
+      Not in the record, so not checked: installments.
+    """
+
+  with_tool(() => expect_day(two_sales, "2027-02-10", recorded, 1, ending))
+}
+
+test "a day is short if an empty statement covers it" with scenarios {
+  recorded = `{"deposits_from": "2027-01-21", "deposits_through": "2027-02-10", "deposits": []}`
+  ending = """
+    On Wed 2027-02-10 the bank deposited R$ 0,00, which is R$ 878,74 short.
+    The comparison below covers other days too.
+
+    Comparison with the bank's record
+      First difference: the deposit on Wed 2027-02-10
+        Rebuilt:  R$ 878,74
+        Recorded: R$ 0,00
+      The bank's deposits come to R$ 0,00, which is R$ 878,74 short.
+      Not in the record, so not checked: installments, deposits before Thu 2027-01-21.
+    """
+
+  with_tool(() => expect_day(two_sales, "2027-02-10", recorded, 1, ending))
+}
+
+test "credits on a day with nothing due are added up, and are too much" with scenarios {
+  recorded = `
+    {"deposits_from": "2027-02-09", "deposits_through": "2027-02-09", "deposits": [
+      {"date": "2027-02-09", "amount": 634.72},
+      {"date": "2027-02-09", "amount": 244.02}
+    ]}
+    `
+
+  ending = """
+    On Tue 2027-02-09 the bank deposited R$ 878,74, which is R$ 878,74 too much.
+
+    Comparison with the bank's record
+      First difference: the deposit on Tue 2027-02-09
+        Rebuilt:  R$ 0,00
+        Recorded: R$ 878,74
+      The bank's deposits come to R$ 878,74, which is R$ 878,74 too much.
+      Not in the record, so not checked: installments, deposits before Tue 2027-02-09, deposits after Tue 2027-02-09.
+    """
+
+  with_tool(() => expect_day(two_sales, "2027-02-09", recorded, 1, ending))
+}
+
+test "a day's total comes after the calendar's warning" with scenarios {
+  listed = "id;date;amount;installments;early\nA17;2027-12-30;1.000,00;1;"
+  recorded = `{"deposits": [{"date": "2028-01-31", "amount": 976.10}]}`
+  ending = """
+    On Mon 2028-01-31 the bank deposited R$ 976,10, which is the right total.
+    The comparison below covers other days too.
+
+    Comparison with the bank's record
+      Every figure in the record agrees.
+      The bank's deposits come to R$ 976,10, which is the right total.
+      Not in the record, so not checked: installments.
+    """
+
+  with_tool(() => {
+    expect_day(listed, "2028-01-31", recorded, 0, ending)
+    expect run_command("{many} --on 2028-01-31").stdout
+      .ends_with("no holidays in 2028, so dates and discounts may be wrong.\n")
   })
 }
