@@ -171,3 +171,36 @@ fn mispay(edit credits: List<Deposit>, edit rng: Rng) -> Mistake? {
 fn total_on(credits: [Deposit], date: Date) -> Reais {
   credits.filter(credit => credit.date == date).sum(credit => credit.amount)
 }
+
+// Any day on which a slip would show: a deposit's or an end of the period, or one beside it.
+pub fn day_to_show(payout: Payout, books: Books, seed: u64) -> Date {
+  var rng = random.stream(seed, 3)
+  ends = [books.record.deposits_from, books.record.deposits_through].filter_map(end => end)
+  dates = payout.deposits.map(deposit => deposit.date) + ends
+  shifted(rng.choice(dates) else never, rng.choice([-1, 0, 0, 1]) else never)
+}
+
+// What staff should be told about one day, worked out from its installments and its credits.
+pub fn said_of_day(payout: Payout, record: Record, date: Date) -> Text {
+  is_before = record.deposits_from is some(first) and date < first
+  is_after = record.deposits_through is some(last) and date > last
+  if record.deposits is none or is_before or is_after {
+    return "Warning: the record's deposits don't cover {day(date)}, so that day's total wasn't checked.\n"
+  }
+
+  owed = payout.installments.filter(it => it.paid_on == date).sum(it => it.net())
+  paid = total_on(record.deposits else never, date)
+  line = "On {day(date)} the bank deposited {reais(paid)}, which is {outcome(owed, paid)}.\n"
+  is_alone = [record.deposits_from, record.deposits_through].all(end => end == date)
+  if is_alone { line } else { line + "The comparison below covers other days too.\n" }
+}
+
+pub fn outcome(owed: Reais, paid: Reais) -> Text {
+  if paid == owed {
+    "the right total"
+  } else if paid < owed {
+    "{reais(owed - paid)} short"
+  } else {
+    "{reais(paid - owed)} too much"
+  }
+}

@@ -242,9 +242,10 @@ fn expect_own_report(options: Str, rebuilt: payout.Payout, seed: u64, on: Date? 
     return
   }
 
+  of_day = on.map(date => "{bank.said_of_day(rebuilt, books.record, date)}\n") else ""
   expect result == CommandResult {
     exit_code: if books.mistake is none { 0 } else { 1 },
-    stdout: "{explanation.explain(rebuilt, on)}\n{verdict.of(rebuilt, books.record).text}",
+    stdout: "{explanation.explain(rebuilt, on)}\n{of_day}{verdict.of(rebuilt, books.record).text}",
   }
 }
 
@@ -259,11 +260,11 @@ fn typed_line(entered: Sale) -> Text {
   "{entered.id else ""};{entered.date};{entered.amount};{entered.installments};{early}\n"
 }
 
-test "any file of sales gets its own report, and the same verdict with --on" (seed: u64)
+test "any file of sales gets its own report, and the truth about any one day" (seed: u64)
     with scenarios {
   rebuilt = model.busy_bundle(seed)
   lines = rebuilt.sales.map(entered => typed_line(entered))
-  on = rebuilt.deposits[0].date
+  on = bank.day_to_show(rebuilt, bank.keep_books(rebuilt, seed), seed)
   with_tool(() => {
     write_file("sales.csv", "id;date;amount;installments;early\n{lines.join("")}")
     expect_own_report("--sales sales.csv", rebuilt, seed)

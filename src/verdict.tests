@@ -160,14 +160,7 @@ fn expect_true_verdict(rebuilt: Payout, seed: u64) {
   through = books.record.deposits_through else final_day
   owed = rebuilt.installments.filter(it => from <= it.paid_on <= through).sum(it => it.net())
   paid = (books.record.deposits else never).sum(credit => credit.amount)
-  outcome = if paid == owed {
-    "the right total"
-  } else if paid < owed {
-    "{reais(owed - paid)} short"
-  } else {
-    "{reais(paid - owed)} too much"
-  }
-
+  outcome = bank.outcome(owed, paid)
   expected.push("The bank's deposits come to {reais(paid)}, which is {outcome}.")
 
   var gaps = List<Text>()
