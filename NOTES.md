@@ -40,6 +40,8 @@
 16. I'm charged the fixed fee once for each sale, however many installments it has and whenever
     they're paid.
 17. If my contract has no fixed fee, nothing changes for me.
+18. When I'm shown one day with a record, I'm truly told whether that day's total was right, short,
+    too much or not checked.
 
 ## Other rules
 
@@ -101,7 +103,8 @@
 - A file with one sale is reported and compared as a file with many is.
 - A report on many sales always says where leftover centavos go. A single sale's says so only if
   there are some.
-- `--on` changes only which deposit is shown and totaled, and never the widths, the warnings, the
-  comparison or the exit code. A day whose installments net R$ 0,00 still has a deposit.
+- `--on` changes which deposit is shown and totaled, and adds a paragraph on that day if there's a
+  record. It never changes the widths, the calendar's warnings, the comparison or the exit code. A
+  day whose installments net R$ 0,00 still has a deposit.
 - The report is in English, with Brazilian separators in amounts and percentages. Counts of days
   and installments have none.

@@ -31,7 +31,15 @@ To check a deposit that bundles many sales, give `--sales` in place of `--date`,
       --holidays examples/holidays.txt --record examples/statement.json
 
 Each day has one deposit, whose installments name their sales. `--on` is optional, and shows and
-totals only that day's deposit. It never changes the warnings, the comparison or the exit code.
+totals only that day's deposit. It never changes the calendar's warnings, the comparison or the exit
+code, which may be about other days. So with a record, a paragraph on that day comes before the
+comparison:
+
+    On Wed 2027-02-10 the bank deposited R$ 877,24, which is R$ 1,50 short.
+
+It adds "The comparison below covers other days too", unless the record's period is just that day. If
+the record has no `deposits`, or the day is outside its period, the paragraph is instead a warning
+that the day's total wasn't checked.
 
 ## The files
 
@@ -95,7 +103,8 @@ R$ 1.250,00 or R$ 1,25. Write 1250, 1250.00 or 1.25.
 The library reads no files and prints nothing. To add it to another Stet project, run
 `stet add PATH/src bank/payout` there, where PATH is this folder. Then:
 
-    import bank/payout { Sale }
+    import time { Date }
+    import bank/payout { Payout, Sale }
     import bank/payout/calendar
     import bank/payout/contract
     import bank/payout/explanation
@@ -114,13 +123,21 @@ The library reads no files and prints nothing. To add it to another Stet project
       explanation.explain(rebuilt) + verdict.of(rebuilt, record.parse(bank)).text
     }
 
-`explanation.explain(rebuilt, on: date)` shows one day. To build sales in code, give each an `id`, and
-pass them to `payout.Sales.of`, which returns none unless they can go together.
+    pub fn report_day(rebuilt: Payout, bank: Str, on: Date) -> Text {
+      recorded = record.parse(bank)
+      explanation.explain(rebuilt, on)
+        + verdict.of_day(rebuilt, recorded, on)
+        + verdict.of(rebuilt, recorded).text
+    }
+
+To build sales in code, give each an `id`, and pass them to `payout.Sales.of`, which returns none
+unless they can go together.
 
 For figures in place of words, read `rebuilt.installments` and `rebuilt.deposits`, and call
-`comparison.first_difference` and `comparison.shortfall`. Finding no difference means that the record
-agrees only if `comparison.has_figure_to_compare` is true. Otherwise `verdict.of` fails. An
-installment's `fee` is its whole card fee, and its `fixed_fee` is the fixed part of that.
+`comparison.first_difference`, `comparison.shortfall` and, for one day, `comparison.totals_on`.
+Finding no difference means that the record agrees only if `comparison.has_figure_to_compare` is
+true. Otherwise `verdict.of` fails. An installment's `fee` is its whole card fee, and its `fixed_fee`
+is the fixed part of that.
 
 ## What's proved
 

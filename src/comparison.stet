@@ -180,6 +180,26 @@ pub fn shortfall(payout: Payout, record: Record) -> Reais? {
   Reais.units(deposits_reached(payout, record).sum(deposit => deposit.amount.units) - recorded)
 }
 
+// An amount is 0 if that side has no deposit on the day.
+pub data DayTotals { rebuilt: Amount, recorded: Amount }
+
+// Returns none if the record's deposits don't cover the day.
+pub fn totals_on(payout: Payout, record: Record, date: Date) -> DayTotals? {
+  claim (result is none) == (record.deposits is none or is_outside_statement(date, record))
+  claim if result is some(totals) and record.deposits is some(recorded) {
+    totals.rebuilt.units == deposits.centavos_on(payout.deposits, date)
+      and totals.recorded.units == deposits.centavos_on(recorded, date)
+  }
+
+  recorded = try record.deposits
+  if not record.reaches(date) { return none }
+
+  DayTotals {
+    rebuilt: deposits.DailyTotals(payout.deposits).on(date),
+    recorded: deposits.DailyTotals(recorded).on(date),
+  }
+}
+
 // The rebuilt deposits that the record ought to have.
 fn deposits_reached(payout: Payout, record: Record) -> List<Deposit> {
   claim result.sum(deposit => deposit.amount.units) == total_owed(payout, record)

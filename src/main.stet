@@ -118,10 +118,13 @@ fn run(options: Options) -> Outcome {
     none => payout.rebuild(options.sale() else panic("one form is given"), terms, holidays)
   }
 
-  output = explanation.explain(rebuilt, options.on)
+  var output = explanation.explain(rebuilt, options.on)
 
   file = options.record else return Outcome { output }
-  found = verdict.of(rebuilt, load("--record", file.path(), text => record.parse(text)))
+  bank = load("--record", file.path(), text => record.parse(text))
+  found = verdict.of(rebuilt, bank)
+  if options.on is some(date) { output += "\n{verdict.of_day(rebuilt, bank, date)}" }
+
   Outcome {
     output: "{output}\n{found.text}",
     exit_code: if found.difference is none { 0 } else { 1 },

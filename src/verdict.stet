@@ -1,7 +1,9 @@
 // Puts a comparison with the bank's record into words.
 pub module
 
+import time { Date }
 import ./comparison { Difference, Figure, Step }
+import ./money { Reais }
 import ./payout { Payout, SaleId }
 import ./record { Record }
 import ./wording { day, days, percent, reais }
@@ -100,6 +102,18 @@ pub fn of(payout: Payout, record: Record) -> Verdict fails NothingToCompare | Wr
   Verdict { difference, text }
 }
 
+// The paragraph that goes between one day's explanation and the verdict, which may be about other
+// days.
+pub fn of_day(payout: Payout, record: Record, date: Date) -> Text {
+  totals = comparison.totals_on(payout, record, date)
+    else return "Warning: the record's deposits don't cover {day(date)}, so that day's total wasn't checked.\n"
+
+  outcome = describe_outcome(totals.rebuilt - totals.recorded)
+  line = "On {day(date)} the bank deposited {reais(totals.recorded)}, which is {outcome}.\n"
+  is_only_day = record.deposits_from == date and record.deposits_through == date
+  if is_only_day { line } else { line + "The comparison below covers other days too.\n" }
+}
+
 fn wrong_form(payout: Payout, record: Record) -> WrongForm? {
   has_ids = payout.has_ids()
   index = try (try record.installments).find_where(line => (line.sale is not none) != has_ids)
@@ -147,16 +161,18 @@ fn describe_figure(figure: Figure) -> Text {
 // Answers the merchant's own question, which is whether any money is missing.
 fn describe_shortfall(payout: Payout, record: Record) -> Text? {
   recorded = (try record.deposits).sum(deposit => deposit.amount)
-  short = try comparison.shortfall(payout, record)
-  outcome = if short > 0 {
+  outcome = describe_outcome(try comparison.shortfall(payout, record))
+  "The bank's deposits come to {reais(recorded)}, which is {outcome}."
+}
+
+fn describe_outcome(short: Reais) -> Text {
+  if short > 0 {
     "{reais(short)} short"
   } else if short < 0 {
     "{reais(-short)} too much"
   } else {
     "the right total"
   }
-
-  "The bank's deposits come to {reais(recorded)}, which is {outcome}."
 }
 
 // The true first difference could be in one of these, so staff have to know about them.

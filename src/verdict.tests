@@ -184,3 +184,28 @@ test "a verdict has the bank's mistake, if it made one, and the true shortfall" 
 test "a verdict on many sales has the bank's mistake and the true shortfall too" (seed: u64) {
   expect_true_verdict(model.busy_bundle(seed), seed)
 }
+
+test "any day is truly called right, short, too much or not checked" (seed: u64) {
+  rebuilt = model.busy_bundle(seed)
+  books = bank.keep_books(rebuilt, seed)
+  no_deposits = Record {
+    ..books.record,
+    installments: [record.Line { sale: "b", number: 1, fee: 0 }],
+    deposits: none,
+  }
+
+  for draw in 0..10 {
+    date = bank.day_to_show(rebuilt, books, seed +% u64(draw))
+    for recorded in [books.record, no_deposits] {
+      expect of_day(rebuilt, recorded, date) == bank.said_of_day(rebuilt, recorded, date)
+    }
+  }
+}
+
+test "a day with nothing due or paid has the right total, if the statement covers it" {
+  bundle = payout.rebuild_all(four_sales(), terms(), holidays())
+  expect of_day(bundle, Record { deposits: [] }, samples.date("2027-02-09")).lines() == [
+    "On Tue 2027-02-09 the bank deposited R$ 0,00, which is the right total.",
+    "The comparison below covers other days too.",
+  ]
+}

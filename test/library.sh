@@ -15,6 +15,8 @@ cat > src/main.stet <<'END'
 import io
 import time { Date }
 import bank/payout { EarlyRequest, Sale }
+import bank/payout/calendar
+import bank/payout/contract
 import ./support
 
 const terms: Str = embed "contract.json"
@@ -33,6 +35,9 @@ fn main() {
 
   io.write_stdout(support.report(sale, terms, holidays, record))
   io.write_stdout(support.report_all(sales, terms, holidays, statement))
+
+  rebuilt = payout.rebuild(sale, contract.parse(terms), calendar.parse(holidays))
+  io.write_stdout(support.report_day(rebuilt, record, Date { year: 2027, month: 1, day: 20 }))
 }
 END
 
@@ -41,3 +46,4 @@ grep -q '^Deposit of R\$ 620,12 on Wed 2027-01-20' out
 grep -q 'First difference: the early-payment discount of installment 2' out
 grep -q '^Deposit of R\$ 878,74 on Wed 2027-02-10' out
 grep -q 'First difference: the card fee of installment 1 of sale B2' out
+grep -q '^On Wed 2027-01-20 the bank deposited R\$ 619,30, which is R\$ 0,82 short' out

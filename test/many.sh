@@ -54,6 +54,7 @@ expect_difference() {
   check --on 2027-01-11 --record wrong.json > out || code=$?
   test "$code" = 1
   grep -q "First difference: $2\$" out
+  grep -q '^On Mon 2027-01-11 the bank deposited R\$ 39.209.800,00, which is the right total' out
 }
 
 # These two sales are paid on the same days, so swapping them changes no deposit.
