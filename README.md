@@ -217,12 +217,17 @@ including its dates and how it splits text into lines.
 - The shortfall is what should have been deposited in the period, less the record's deposits.
 - The verdict opens with "Every figure in the record agrees" if there's no difference, and otherwise
   with "First difference".
+- The paragraph on one day is a warning exactly if the record has no deposits, or the day is outside
+  its period. Otherwise it gives the total of the record's deposits on that day, and truly calls it
+  right, or short or too much by its difference from the rebuilt deposit. How its amounts and its date
+  are written, and when it has its second line, are only tested.
 
 **The command**
 
 - A report opens by explaining a payout, which is rebuilt only from inputs that were accepted. The
   record is compared with that same payout, whatever `--on` says.
-- If a record was given, the report ends with the verdict.
+- If a record was given, the report ends with the verdict. With `--on`, that comes straight after the
+  paragraph on that day, for the same payout and record.
 - The command exits with 1 only if a difference was found, and never with 0 if one was. A report
   that ends with either code was printed in full. A refused sale or file gives 2.
 - Unless a closed pipe ends it, it exits with 3 exactly when writing its output fails, whether that's

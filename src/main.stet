@@ -109,6 +109,14 @@ fn run(options: Options) -> Outcome {
     }
   }
 
+  // A day that's shown with a record is checked against the same payout and record, and what's
+  // said of it comes just before the verdict.
+  claim if succeeds and options.record is not none and options.on is some(shown) {
+    any verdict.of(compared, recorded) returned found {
+      result.output.ends_with("\n{verdict.of_day(compared, recorded, shown)}\n{found.text}")
+    }
+  }
+
   claim if succeeds and options.record is none { result.exit_code == 0 }
 
   terms = load("--contract", options.contract.path(), text => contract.parse(text))

@@ -2,7 +2,7 @@
 pub module
 
 import time { Date }
-import ./comparison { Difference, Figure, Step }
+import ./comparison { DayTotals, Difference, Figure, Step }
 import ./money { Reais }
 import ./payout { Payout, SaleId }
 import ./record { Record }
@@ -105,6 +105,21 @@ pub fn of(payout: Payout, record: Record) -> Verdict fails NothingToCompare | Wr
 // The paragraph that goes between one day's explanation and the verdict, which may be about other
 // days.
 pub fn of_day(payout: Payout, record: Record, date: Date) -> Text {
+  // Staff get a warning exactly when the day wasn't checked.
+  claim result.starts_with("Warning: ") == (comparison.totals_on(payout, record, date) is none)
+
+  // Otherwise they're told what the bank deposited, and how that stands against what it owed.
+  claim if comparison.totals_on(payout, record, date) is some(DayTotals { rebuilt, recorded }) {
+    opening = "On {day(date)} the bank deposited {reais(recorded)}, which is "
+    if recorded < rebuilt {
+      result.starts_with("{opening}{reais(rebuilt - recorded)} short.\n")
+    } else if recorded > rebuilt {
+      result.starts_with("{opening}{reais(recorded - rebuilt)} too much.\n")
+    } else {
+      result.starts_with("{opening}the right total.\n")
+    }
+  }
+
   totals = comparison.totals_on(payout, record, date)
     else return "Warning: the record's deposits don't cover {day(date)}, so that day's total wasn't checked.\n"
 
