@@ -31,7 +31,8 @@
 10. I'm warned whenever one of my due dates or payments is later than my calendar reaches.
 11. I'm never told that a record agrees when it gave nothing to compare. An empty list of deposits
     gives nothing if I was owed nothing in its period.
-12. An amount that could be meant as thousands of reais is never read as a few reais.
+12. However the library reads my contract or record, an amount that could be meant as thousands of
+    reais is never read as a few reais.
 13. Each day's deposit is exactly the sum of what my sales would each be paid that day alone: none
     is lost, counted twice or changed by another.
 14. I'm never told that a record agrees when its list lacks an installment of the period, or when

@@ -133,6 +133,11 @@ The library reads no files and prints nothing. To add it to another Stet project
 To build sales in code, give each an `id`, and pass them to `payout.Sales.of`, which returns none
 unless they can go together.
 
+A `Contract` or a `Record` may be a part of your own JSON document. However it's decoded, it's read by
+`parse`, so what the command refuses is refused there too. The error then says only which part was
+refused. For the reason, make that field a `json.RawJson`, and pass its `text()` to `parse`. The rule on
+thousands doesn't reach amounts that you decode outside of those two, as in your own list of `Deposit`s.
+
 For figures in place of words, read `rebuilt.installments` and `rebuilt.deposits`, and call
 `comparison.first_difference`, `comparison.shortfall` and, for one day, `comparison.totals_on`.
 Finding no difference means that the record agrees only if `comparison.has_figure_to_compare` is
@@ -242,6 +247,8 @@ including its dates and how it splits text into lines.
 - That the command passes on the file that each option names, unchanged, on generated sales.
 - Reading sales, a contract, a record and the options, and which of those are refused. Generated
   amounts with three digits after the point are tried in each place in a record, and as a fixed fee.
+- That a contract or a record that's decoded directly, alone or inside a larger document, is read or
+  refused just as the command would. Generated ones have a member changed or misspelled.
 - That a report under a contract with no fixed fee doesn't mention one.
 - That another project can add the library and run the examples above.
 - That 20000 sales in 12 installments, with a full record, are checked in seconds.

@@ -1,6 +1,7 @@
 // The terms that a merchant has agreed to, including the fee table.
 pub module
 
+import format
 import json { Json }
 import time { Date }
 import ./money { Amount, Percent, Rounding }
@@ -68,23 +69,50 @@ pub proof fn dates_rise(schedule: Schedule, sold_on: Date, earlier: Count, later
   }
 }
 
+const default_schedule = Schedule.days(Intervals { first: 30, then: 30 })
+const default_rounding = Rounding.half_up
+
 pub data Contract {
   fees: FeeTable,
   remainder: Remainder,
-  schedule: Schedule = :days(Intervals { first: 30, then: 30 }),
-  rounding: Rounding = :half_up,
+  schedule: Schedule = default_schedule,
+  rounding: Rounding = default_rounding,
   early_percent_per_month: Percent? = none,  // None if the contract doesn't offer early payment.
   fixed_fee: Amount = 0,  // Charged once on each sale, beside the fee table's percentage.
 }
 
-pub Contract is Json
+// Every way of decoding a Contract goes through `parse`. With no line for Json, one that's inside a
+// caller's own type would still be read, field by field.
+pub Contract is Json {
+  fn put_to(self, edit out: json.Out, depth: format.Levels) {
+    Contract { fees, remainder, schedule, rounding, early_percent_per_month, fixed_fee } = self
+    written = Written { fees, remainder, schedule, rounding, early_percent_per_month, fixed_fee }
+    Json.put_to(written, edit out, depth)
+  }
+
+  fn get_from<I: format.Reader of json.In>(edit input: I, _: format.Levels) -> Contract? {
+    parsed: Contract? = try input.json(text => some(parse(text) catch _ { none }))
+    input.read_or_unfit(parsed, "isn't a valid contract. contract.parse says why")
+  }
+}
+
+// A Contract's fields, as JSON has them.
+data Written is Json {
+  fees: FeeTable,
+  remainder: Remainder,
+  schedule: Schedule = default_schedule,
+  rounding: Rounding = default_rounding,
+  early_percent_per_month: Percent? = none,
+  fixed_fee: Amount = 0,
+}
 
 // An unknown name is refused, since a misspelled term would otherwise take its default.
 pub fn parse(text: Str) -> Contract fails json.Error {
-  contract = json.decode_strict<Contract>(text)
+  Written { fees, remainder, schedule, rounding, early_percent_per_month, fixed_fee } =
+    json.decode_strict<Written>(text)
   document = json.parse(text)
   thousands.refuse_unless_below_one(document.at("fixed_fee"))
-  contract
+  Contract { fees, remainder, schedule, rounding, early_percent_per_month, fixed_fee }
 }
 
 pub fn Contract.fee_percent(self, count: Count) -> Percent? {

@@ -1,6 +1,8 @@
 // The bank's recorded calculation. It may be wrong in any way, so this checks only its form.
 pub module
 
+import error
+import format
 import json { Json }
 import time { Date }
 import ./deposits { Deposit }
@@ -34,15 +36,50 @@ pub data Record {
   deposits: Deposits? = none,
   deposits_from: Date? = none,     // For a statement that starts after the first deposit was due.
   deposits_through: Date? = none,  // For a statement that ends before the last deposit is due.
-}
-  where deposits is not none or has_figure(installments),
-    "has no figure to compare. It needs \"installments\" or \"deposits\", and the installments' numbers aren't enough",
-    is_in_order(deposits_from, deposits_through),
-    "has a \"deposits_through\" that's before its \"deposits_from\"",
-    are_all_within(deposits, deposits_from, none), "has a deposit before \"deposits_from\"",
-    are_all_within(deposits, none, deposits_through), "has a deposit after \"deposits_through\""
+} where flaw(installments, deposits, deposits_from, deposits_through) is none
 
-pub Record is Json
+// Every way of decoding a Record goes through `parse`. With no line for Json, one that's inside a
+// caller's own type would still be read, field by field.
+pub Record is Json {
+  fn put_to(self, edit out: json.Out, depth: format.Levels) {
+    Record { installments, deposits, deposits_from, deposits_through } = self
+    written = Written { installments, deposits, deposits_from, deposits_through }
+    Json.put_to(written, edit out, depth)
+  }
+
+  fn get_from<I: format.Reader of json.In>(edit input: I, _: format.Levels) -> Record? {
+    parsed: Record? = try input.json(text => some(parse(text) catch _ { none }))
+    input.read_or_unfit(parsed, "isn't a valid record. record.parse says why")
+  }
+}
+
+// A Record's fields, as JSON has them.
+data Written is Json {
+  installments: List<Line>?,
+  deposits: Deposits?,
+  deposits_from: Date?,
+  deposits_through: Date?,
+}
+
+// Says why these can't be a Record's fields.
+fn flaw(
+  installments: List<Line>?,
+  deposits: Deposits?,
+  from: Date?,
+  through: Date?,
+) -> error.Sentence? {
+  if deposits is none and not has_figure(installments) {
+    "has no figure to compare. It needs \"installments\" or \"deposits\", and the installments' numbers aren't enough"
+  } else if not is_in_order(from, through) {
+    "has a \"deposits_through\" that's before its \"deposits_from\""
+  } else if not are_all_within(deposits, from, none) {
+    "has a deposit before \"deposits_from\""
+  } else if not are_all_within(deposits, none, through) {
+    "has a deposit after \"deposits_through\""
+  } else {
+    none
+  }
+}
 
 fn has_figure(installments: List<Line>?) -> Bool {
   installments is some(lines)
@@ -67,7 +104,14 @@ pub fn parse(text: Str) -> Record fails json.Error {
   refuse_thousands(document.at("installments"), ["gross", "fee", "discount", "net"])
   refuse_thousands(document.at("deposits"), ["amount"])
   refuse_null_sales(document.at("installments"))
-  json.decode_strict<Record>(text)
+
+  Written { installments, deposits, deposits_from, deposits_through } =
+    json.decode_strict<Written>(text)
+  if flaw(installments, deposits, deposits_from, deposits_through) is some(reason) {
+    fail document.root().error(reason)
+  }
+
+  Record { installments, deposits, deposits_from, deposits_through }
 }
 
 // Once it's decoded, a null would pass for a single sale's line, which can't have the name at all.
