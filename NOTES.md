@@ -5,12 +5,6 @@
 1. **Should an empty statement agree if its period's only rebuilt deposits are of R$ 0,00,** as when
    the fixed fee takes all of installment 1? Such a period has a deposit, but nothing was owed in it,
    so rule 11 refuses the statement. One that lists the deposit of R$ 0,00 agrees.
-2. **What happens if installment 1 is too small for the fixed fee,** as with R$ 3,00 in 12
-   installments and a fee of R$ 0,50? Taking it would make a deposit negative, against rule 5, so the
-   sale is refused, and with it any sales file that it's in. The bank might instead cap the fee, or
-   take the rest from later installments.
-3. **Should a `fixed_fee` of 1.250 be refused?** It's a whole number of centavos, but could mean
-   thousands, so rule 12 refuses it. 0.500 couldn't, and is accepted, though a record refuses it.
 
 ## Rules that must always hold
 
@@ -52,7 +46,8 @@
   than the rate on the whole sale.
 - A fixed fee is part of installment 1's card fee, even if another installment is paid first. It's
   added to the rounded percentage on the whole share, and only that installment's line mentions it.
-- A card fee may take all of installment 1. If it would take more, the sale is refused.
+- A card fee may take all of installment 1. If it would take more, the sale is refused, and so is any
+  sales file that it's in, since the contract doesn't say what the bank would do.
 - A date on a weekend or a holiday moves forward, to the next business day.
 - A record's early-payment rate on an installment that's paid on time is ignored, whatever it is,
   since it moves no money. A record with no other figure is refused, for one sale or many, unless it

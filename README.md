@@ -46,6 +46,9 @@ that the day's total wasn't checked.
 examples/ has one of each. They have to be in UTF-8, so a calendar that's saved in Latin-1 with an
 accented name is refused. Dates are written as 2027-01-20, and numbers in JSON have a decimal point.
 
+A sales file or a calendar is taken to be whole, with or without a last line ending. So one that's cut
+short can go unnoticed, and make a correct deposit look wrong.
+
 **The sales** start with the header `id;date;amount;installments;early`, and every line has those
 five fields, unquoted. Values are written as in the options, with spaces between early requests. An
 id is one or more ASCII letters, digits, hyphens or underscores, and is matched exactly. CR LF, a
@@ -133,10 +136,11 @@ The library reads no files and prints nothing. To add it to another Stet project
 To build sales in code, give each an `id`, and pass them to `payout.Sales.of`, which returns none
 unless they can go together.
 
-A `Contract` or a `Record` may be a part of your own JSON document. However it's decoded, it's read by
-`parse`, so what the command refuses is refused there too. The error then says only which part was
-refused. For the reason, make that field a `json.RawJson`, and pass its `text()` to `parse`. The rule on
-thousands doesn't reach amounts that you decode outside of those two, as in your own list of `Deposit`s.
+A `Contract` or a `Record` may be a field of your own JSON document, though not a flattened one.
+However that's decoded, the field is read by `parse`, so what the command refuses is refused there
+too. The error then says only which field it was. For the reason, make the field a `json.RawJson`, and
+pass its `text()` to `parse`. Amounts that you decode outside of those two types, as in a list of
+`Deposit`s of your own, aren't checked for thousands.
 
 For figures in place of words, read `rebuilt.installments` and `rebuilt.deposits`, and call
 `comparison.first_difference`, `comparison.shortfall` and, for one day, `comparison.totals_on`.
