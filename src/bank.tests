@@ -11,8 +11,10 @@ import ./wording { day, days, percent, reais }
 pub data Mistake { subject: Text, rebuilt: Text, recorded: Text }
 pub data Books { record: Record, mistake: Mistake?, unchecked_count: Int }
 
-// Books for a period in which nothing is due may leave out every installment of many sales.
-pub fn Books.are_blank(self) -> Bool { @record.installments == [] and @record.deposits == [] }
+// Correct books for a period in which nothing is due may leave out every installment of many sales.
+pub fn Books.are_blank(self) -> Bool {
+  @mistake is none and @record.installments == [] and @record.deposits == []
+}
 
 pub fn keep_books(payout: Payout, seed: u64) -> Books {
   var rng = random.stream(seed, 1)
