@@ -1,7 +1,6 @@
 // The bank's recorded calculation. It may be wrong in any way, so this checks only its form.
 pub module
 
-import error
 import format
 import json { Json }
 import time { Date }
@@ -62,12 +61,7 @@ data Written is Json {
 }
 
 // Says why these can't be a Record's fields.
-fn flaw(
-  installments: List<Line>?,
-  deposits: Deposits?,
-  from: Date?,
-  through: Date?,
-) -> error.Sentence? {
+fn flaw(installments: List<Line>?, deposits: Deposits?, from: Date?, through: Date?) -> LogLine? {
   if deposits is none and not has_figure(installments) {
     "has no figure to compare. It needs \"installments\" or \"deposits\", and the installments' numbers aren't enough"
   } else if not is_in_order(from, through) {
@@ -108,7 +102,7 @@ pub fn parse(text: Str) -> Record fails json.Error {
   Written { installments, deposits, deposits_from, deposits_through } =
     json.decode_strict<Written>(text)
   if flaw(installments, deposits, deposits_from, deposits_through) is some(reason) {
-    fail document.root().error(reason)
+    fail json.Error { path: "", reason }
   }
 
   Record { installments, deposits, deposits_from, deposits_through }
