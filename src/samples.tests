@@ -69,6 +69,11 @@ pub const contract_text = `
   }
   `
 
+// The sample contract, with a fixed fee that's written in just this way.
+pub fn contract_with_fixed_fee(written: Str) -> Text {
+  contract_text.replace(`"remainder"`, "\"fixed_fee\": {written}, \"remainder\"")
+}
+
 // A correct record of the sample sale, with installments 2 and 3 paid early on 2027-01-20.
 pub const record_text = `
   {
