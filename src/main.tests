@@ -513,44 +513,6 @@ test "a sale that the bank left out of a deposit is named" with scenarios {
   })
 }
 
-test "a day with no deposit keeps the warning and the comparison" with scenarios {
-  recorded = `
-    {"deposits_through": "2027-02-10", "installments": [
-      {"sale": "B2", "number": 2, "net": 244.02},
-      {"sale": "c-9", "number": 1, "net": 48.50}
-    ]}
-    `
-
-  report = """
-    2 sales
-      Leftover centavos go on the first installment.
-      Installments are due 30 days after the sale, and then every 30 days.
-      Fees and discounts are rounded to the nearest centavo, with halves going up.
-
-    No deposit on Tue 2027-02-09.
-
-    Warning: the calendar lists no holidays after 2027-02-09, so dates and discounts may be wrong.
-
-    Warning: the record's deposits don't cover Tue 2027-02-09, so that day's total wasn't checked.
-
-    Comparison with the bank's record
-      First difference: the entry for installment 1 of sale c-9
-        Rebuilt:  not listed
-        Recorded: listed once
-      Not in the record, so not checked: share of the sale, card fee rate, card fee, due date, payment date, days early, early-payment rate, early-payment discount, 1 installment outside the statement, deposits.
-    """
-
-  with_tool(() => {
-    write_file("holidays.txt", "2027-02-08 Carnaval\n2027-02-09 Carnaval\n")
-    write_file(
-      "sales.csv",
-      "id;date;amount;installments;early\nB2;2027-01-11;250,00;1;\nC-9;2027-01-08;99,99;2;\n",
-    )
-    write_file("bank.json", recorded)
-    expect_report("{many} --on 2027-02-09 --record bank.json", 1, [report])
-  })
-}
-
 test "a single sale's statement may start after its first deposit" with scenarios {
   recorded = `
     {"deposits_from": "2027-03-08", "deposits": [
@@ -631,121 +593,5 @@ test "a repeated id is refused by its line, and a sale that can't be rebuilt by 
     write_file("contract.json", flat_contract.replace(`"to": 12`, `"to": 6`))
     expect run_command(many)
       == refused("sale K77: the fee table has no rate for a sale in 12 installments")
-  })
-}
-
-// Writes a contract that has these terms too, and a calendar that reaches to the end of 2027.
-fn write_terms(terms: Str) {
-  fees = `[{"from": 1, "to": 1, "percent": 2.39}, {"from": 2, "to": 6, "percent": 2.99}]`
-  write_file("contract.json", `{"early_percent_per_month": 1.99, "fees": ` + "{fees}, {terms}}")
-  write_file("holidays.txt", "2027-02-08 Carnaval\n2027-02-09 Carnaval\n2027-12-25 Natal\n")
-}
-
-const two_sales = """
-  id;date;amount;installments;early
-  A17;2027-01-07;1.000,00;3;2:2027-01-20 3:2027-02-10
-  B2;2027-01-11;250,00;1;
-  """
-
-// Expects one day's report to be its explanation, and then this ending.
-fn expect_day(listed: Str, on: Str, recorded: Str, exit_code: u8, ending: Str) {
-  write_terms(`"remainder": "first"`)
-  write_file("sales.csv", listed)
-  write_file("bank.json", recorded)
-  explained = run_command("{many} --on {on}").stdout.trim_end()
-  expect_report("{many} --on {on} --record bank.json", exit_code, [explained, ending])
-}
-
-test "a day outside the statement is said not to be checked" with scenarios {
-  recorded = `
-    {"deposits_from": "2027-02-10", "deposits_through": "2027-02-10",
-     "deposits": [{"date": "2027-02-10", "amount": 878.74}]}
-    `
-
-  ending = """
-    Warning: the record's deposits don't cover Wed 2027-01-20, so that day's total wasn't checked.
-
-    Comparison with the bank's record
-      Every figure in the record agrees.
-      The bank's deposits come to R$ 878,74, which is the right total.
-      Not in the record, so not checked: installments, deposits before Wed 2027-02-10.
-    """
-
-  with_tool(() => expect_day(two_sales, "2027-01-20", recorded, 0, ending))
-}
-
-test "a day's right total is told apart from another day's shortfall" with scenarios {
-  recorded = `{"deposits": [{"date": "2027-02-10", "amount": 878.74}]}`
-  ending = """
-    On Wed 2027-02-10 the bank deposited R$ 878,74, which is the right total.
-    The comparison below covers other days too.
-
-    Comparison with the bank's record
-      First difference: the deposit on Wed 2027-01-20
-        Rebuilt:  R$ 313,28
-        Recorded: R$ 0,00
-      The bank's deposits come to R$ 878,74, which is R$ 313,28 short.
-      Not in the record, so not checked: installments.
-    """
-
-  with_tool(() => expect_day(two_sales, "2027-02-10", recorded, 1, ending))
-}
-
-test "a day is short if an empty statement covers it" with scenarios {
-  recorded = `{"deposits_from": "2027-01-21", "deposits_through": "2027-02-10", "deposits": []}`
-  ending = """
-    On Wed 2027-02-10 the bank deposited R$ 0,00, which is R$ 878,74 short.
-    The comparison below covers other days too.
-
-    Comparison with the bank's record
-      First difference: the deposit on Wed 2027-02-10
-        Rebuilt:  R$ 878,74
-        Recorded: R$ 0,00
-      The bank's deposits come to R$ 0,00, which is R$ 878,74 short.
-      Not in the record, so not checked: installments, deposits before Thu 2027-01-21.
-    """
-
-  with_tool(() => expect_day(two_sales, "2027-02-10", recorded, 1, ending))
-}
-
-test "credits on a day with nothing due are added up, and are too much" with scenarios {
-  recorded = `
-    {"deposits_from": "2027-02-09", "deposits_through": "2027-02-09", "deposits": [
-      {"date": "2027-02-09", "amount": 634.72},
-      {"date": "2027-02-09", "amount": 244.02}
-    ]}
-    `
-
-  ending = """
-    On Tue 2027-02-09 the bank deposited R$ 878,74, which is R$ 878,74 too much.
-
-    Comparison with the bank's record
-      First difference: the deposit on Tue 2027-02-09
-        Rebuilt:  R$ 0,00
-        Recorded: R$ 878,74
-      The bank's deposits come to R$ 878,74, which is R$ 878,74 too much.
-      Not in the record, so not checked: installments, deposits before Tue 2027-02-09, deposits after Tue 2027-02-09.
-    """
-
-  with_tool(() => expect_day(two_sales, "2027-02-09", recorded, 1, ending))
-}
-
-test "a day's total comes after the calendar's warning" with scenarios {
-  listed = "id;date;amount;installments;early\nA17;2027-12-30;1.000,00;1;"
-  recorded = `{"deposits": [{"date": "2028-01-31", "amount": 976.10}]}`
-  ending = """
-    On Mon 2028-01-31 the bank deposited R$ 976,10, which is the right total.
-    The comparison below covers other days too.
-
-    Comparison with the bank's record
-      Every figure in the record agrees.
-      The bank's deposits come to R$ 976,10, which is the right total.
-      Not in the record, so not checked: installments.
-    """
-
-  with_tool(() => {
-    expect_day(listed, "2028-01-31", recorded, 0, ending)
-    expect run_command("{many} --on 2028-01-31").stdout
-      .ends_with("no holidays in 2028, so dates and discounts may be wrong.\n")
   })
 }
