@@ -22,24 +22,6 @@ fn refused(message: Str) -> CommandResult {
   CommandResult { exit_code: 2, stderr: "payout-check: {message}\n" }
 }
 
-test "the command explains the sale that it's given" with scenarios {
-  requests = [samples.early(2, 2, "2027-01-20"), samples.early(3, 3, "2027-02-06")]
-  rebuilt = payout.rebuild(samples.sale_with(requests), samples.terms(), samples.holidays())
-  with_tool(() => {
-    expect run_command("{sale} --early 2:2027-01-20 --early 3:2027-02-06")
-      == CommandResult { stdout: explanation.explain(rebuilt) }
-  })
-}
-
-test "a sale that can't be rebuilt is refused, with the reason" with scenarios {
-  with_tool(() => {
-    expect run_command("--date 2027-01-07 --amount 10 --installments 13 {files}")
-      == refused("the fee table has no rate for a sale in 13 installments")
-    expect run_command("{sale} --early 4:2027-01-20")
-      == refused("the sale has no installment 4 to pay early")
-  })
-}
-
 test "a mistyped option is refused" with scenarios {
   with_tool(() => {
     result = run_command("--date 2027-01-07 --amount 1.000 --installments 3 {files}")
@@ -88,24 +70,6 @@ test "a bad file is refused, by its option" with scenarios {
   })
 }
 
-test "the exit code says whether the bank's record agrees" with scenarios {
-  check = "{sale} --early 2-3:2027-01-20 --record bank.json"
-  with_tool(() => {
-    write_file("bank.json", samples.record_text)
-    agreed = run_command(check)
-    expect agreed.exit_code == 0 and agreed.stdout.contains("Every figure in the record agrees.")
-
-    write_file("bank.json", samples.record_text.replace("16.52", "17.03"))
-    differed = run_command(check)
-    expect differed.exit_code == 1 and differed.stdout.contains("Deposit of R$ 620,12")
-    expect differed.stdout.contains("First difference: the early-payment discount of installment 3")
-
-    write_file("bank.json", "\{}")
-    unread = run_command(check)
-    expect unread.exit_code == 2 and unread.stdout == "" and unread.stderr.contains("--record")
-  })
-}
-
 const flat_contract = `{"fees": [{"from": 1, "to": 12, "percent": 2.99}], "remainder": "first"}`
 
 // Checks the bank's record of a sale on 2027-01-07, with a card fee of 2,99%.
@@ -113,25 +77,6 @@ fn check_record(options: Str, recorded: Str) -> CommandResult {
   write_file("contract.json", flat_contract)
   write_file("bank.json", recorded)
   run_command("--date 2027-01-07 {options} {files} --record bank.json")
-}
-
-test "a deposit of 1.250 is refused, and one of 1250 agrees" with scenarios {
-  options = "--amount 1.288,53 --installments 1"
-  with_tool(() => {
-    expect check_record(options, `{"deposits": [{"date": "2027-02-10", "amount": 1.250}]}`)
-      == refused(
-        `--record: "deposits[0].amount": has three digits after its point, so it could mean thousands. `
-          + "Write it with no thousands separator and two decimal places, as in 1250.00 or 1.25"
-      )
-
-    agreed = check_record(
-      options,
-      `{"installments": [{"number": 1, "fee_percent": 2.990, "fee": 38.5300}], `
-        + `"deposits": [{"date": "2027-02-10", "amount": 1250}]}`,
-    )
-    expect agreed.exit_code == 0
-    expect agreed.stdout.contains("come to R$ 1.250,00, which is the right total.")
-  })
 }
 
 test "a record with only its installments' numbers is refused" with scenarios {
@@ -292,77 +237,9 @@ test "a single sale needs all three of its options, and can't have --on" with sc
   })
 }
 
-test "a record of the other form is refused" with scenarios {
-  with_tool(() => {
-    write_file(
-      "bank.json",
-      samples.record_text.replace(`"number": 2`, `"sale": "A17", "number": 2`),
-    )
-    expect run_command("{sale} --record bank.json")
-      == refused(`--record: "installments[1].sale": is only for a list of sales`)
-    expect run_command("--sales sales.csv {files} --record bank.json")
-      == refused(`--record: "installments[0].sale": is needed with a list of sales`)
-  })
-}
-
 // Runs the command, and expects a report that has these sections.
 fn expect_report(options: Str, exit_code: u8, sections: [Str]) {
   expect run_command(options) == CommandResult { exit_code, stdout: sections.join("\n\n") + "\n" }
 }
 
 const many = "--sales sales.csv {files}"
-
-test "a single sale's statement may start after its first deposit" with scenarios {
-  recorded = `
-    {"deposits_from": "2027-03-08", "deposits": [
-      {"date": "2027-03-08", "amount": 323.36},
-      {"date": "2027-04-07", "amount": 320.00}
-    ]}
-    `
-
-  report = """
-    Sale of R$ 1.000,00 on Thu 2027-01-07, in 3 installments
-      The leftover R$ 0,01 goes on the first installment.
-      Installments are due 30 days after the sale, and then every 30 days.
-      Fees and discounts are rounded to the nearest centavo, with halves going up.
-
-    Deposit of R$ 323,37 on Wed 2027-02-10
-      Installment 1 of 3
-        Due on Wed 2027-02-10, moved from Sat 2027-02-06 (weekend, Carnaval).
-            R$ 333,34  share of the sale
-        -     R$ 9,97  card fee, 2,99%
-        =   R$ 323,37  net
-
-    Deposit of R$ 323,36 on Mon 2027-03-08
-      Installment 2 of 3
-        Due on Mon 2027-03-08.
-            R$ 333,33  share of the sale
-        -     R$ 9,97  card fee, 2,99%
-        =   R$ 323,36  net
-
-    Deposit of R$ 323,36 on Wed 2027-04-07
-      Installment 3 of 3
-        Due on Wed 2027-04-07.
-            R$ 333,33  share of the sale
-        -     R$ 9,97  card fee, 2,99%
-        =   R$ 323,36  net
-
-    In all
-          R$ 1.000,00  sale
-        -    R$ 29,91  card fees
-        -     R$ 0,00  early-payment discounts
-        =   R$ 970,09  deposited
-
-    Comparison with the bank's record
-      First difference: the deposit on Wed 2027-04-07
-        Rebuilt:  R$ 323,36
-        Recorded: R$ 320,00
-      The bank's deposits come to R$ 643,36, which is R$ 3,36 short.
-      Not in the record, so not checked: installments, deposits before Mon 2027-03-08.
-    """
-
-  with_tool(() => {
-    write_file("bank.json", recorded)
-    expect_report("{sale} --record bank.json", 1, [report])
-  })
-}

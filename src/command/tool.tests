@@ -45,3 +45,6 @@ pub const sample_sale = "--date 2027-01-07 --amount 1.000,00 --installments 3"
 
 // A calendar that reaches to the end of 2027.
 pub const to_christmas = "2027-02-08 Carnaval\n2027-02-09 Carnaval\n2027-12-25 Natal\n"
+
+// It has one card fee for any sale, and doesn't offer early payment.
+pub const flat_contract = `{"fees": [{"from": 1, "to": 12, "percent": 2.99}], "remainder": "first"}`
