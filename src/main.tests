@@ -70,103 +70,8 @@ test "a bad file is refused, by its option" with scenarios {
   })
 }
 
-const flat_contract = `{"fees": [{"from": 1, "to": 12, "percent": 2.99}], "remainder": "first"}`
-
-// Checks the bank's record of a sale on 2027-01-07, with a card fee of 2,99%.
-fn check_record(options: Str, recorded: Str) -> CommandResult {
-  write_file("contract.json", flat_contract)
-  write_file("bank.json", recorded)
-  run_command("--date 2027-01-07 {options} {files} --record bank.json")
-}
-
-test "a record with only its installments' numbers is refused" with scenarios {
-  thin = each(
-    `{"installments": [{"number": 1}, {"number": 2}]}`,
-    `{"installments": [{"number": 1, "fee": null}, {"number": 2}], "deposits": null}`,
-    `{"installments": [{"number": 1}, {"number": 2}], "deposits_through": "2027-01-31"}`,
-    `{"installments": [{"number": 3}]}`,
-    `{"installments": []}`,
-    `{}`,
-  )
-  with_tool(() => {
-    expect check_record("--amount 1.000,00 --installments 2", thin) == refused(
-      `--record: has no figure to compare. It needs "installments" or "deposits", `
-        + "and the installments' numbers aren't enough"
-    )
-  })
-}
-
-test "a record with only a rate that's ignored isn't said to agree" with scenarios {
-  options = "--amount 1.000,00 --installments 1"
-  with_tool(() => {
-    expect check_record(options, `{"installments": [{"number": 1, "discount_percent": 50}]}`)
-      == refused(
-        "--record: has no figure to compare, "
-          + "since an early-payment rate is ignored on an installment that's paid on time"
-      )
-  })
-}
-
-test "an empty list of deposits says that nothing was paid, where one was owed" with scenarios {
-  options = "--amount 1.000,00 --installments 1"
-  unpaid = `{"installments": [{"number": 1}], "deposits": []`
-  with_tool(() => {
-    so_far = check_record(options, unpaid + `, "deposits_through": "2027-01-31"}`)
-    expect so_far == refused(empty_period)
-
-    ever = check_record(options, unpaid + "}")
-    expect ever.exit_code == 1 and ever.stdout.contains("R$ 0,00, which is R$ 970,10 short.")
-  })
-}
-
 const empty_period =
   "--record: has no figure to compare, since nothing was due or paid in its period"
-
-const single_payment = "--date 2027-01-07 --amount 1.000,00 --installments 1 {files}"
-
-test "an empty statement for the wrong period is refused, for one sale or many" with scenarios {
-  (options, recorded) = each(
-    (single_payment, `{"deposits_from": "2026-02-01", "deposits_through": "2026-02-28"`),
-    (many, `{"deposits_from": "2027-01-21", "deposits_through": "2027-02-09", "installments": []`),
-  )
-  with_tool(() => {
-    write_file("bank.json", recorded + `, "deposits": []}`)
-    expect run_command("{options} --record bank.json") == refused(empty_period)
-  })
-}
-
-test "an empty statement agrees if one of its installments has a figure" with scenarios {
-  recorded = `{"deposits_through": "2027-02-09", "installments": [{"number": 1, "fee": 23.90}], "deposits": []}`
-
-  report = """
-    Sale of R$ 1.000,00 on Thu 2027-01-07, in 1 installment
-      Installments are due 30 days after the sale, and then every 30 days.
-      Fees and discounts are rounded to the nearest centavo, with halves going up.
-
-    Deposit of R$ 976,10 on Wed 2027-02-10
-      Installment 1 of 1
-        Due on Wed 2027-02-10, moved from Sat 2027-02-06 (weekend, Carnaval).
-          R$ 1.000,00  share of the sale
-        -    R$ 23,90  card fee, 2,39%
-        =   R$ 976,10  net
-
-    In all
-          R$ 1.000,00  sale
-        -    R$ 23,90  card fees
-        -     R$ 0,00  early-payment discounts
-        =   R$ 976,10  deposited
-
-    Comparison with the bank's record
-      Every figure in the record agrees.
-      The bank's deposits come to R$ 0,00, which is the right total.
-      Not in the record, so not checked: share of the sale, card fee rate, due date, payment date, days early, early-payment rate, early-payment discount, net amount, deposits after Tue 2027-02-09.
-    """
-
-  with_tool(() => {
-    write_file("bank.json", recorded)
-    expect_report("{single_payment} --record bank.json", 0, [report])
-  })
-}
 
 // The options that staff would type for a sale.
 fn typed_options(entered: Sale) -> Text {
@@ -236,10 +141,3 @@ test "a single sale needs all three of its options, and can't have --on" with sc
     expect run_command("{sale} --on 2027-02-10") == refused("--on needs --sales (see --help)")
   })
 }
-
-// Runs the command, and expects a report that has these sections.
-fn expect_report(options: Str, exit_code: u8, sections: [Str]) {
-  expect run_command(options) == CommandResult { exit_code, stdout: sections.join("\n\n") + "\n" }
-}
-
-const many = "--sales sales.csv {files}"

@@ -48,3 +48,6 @@ pub const to_christmas = "2027-02-08 Carnaval\n2027-02-09 Carnaval\n2027-12-25 N
 
 // It has one card fee for any sale, and doesn't offer early payment.
 pub const flat_contract = `{"fees": [{"from": 1, "to": 12, "percent": 2.99}], "remainder": "first"}`
+
+pub const empty_period =
+  "--record: has no figure to compare, since nothing was due or paid in its period"
