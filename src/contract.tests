@@ -91,12 +91,3 @@ test "no schedule runs past the year 9999" {
   schedule = each(Schedule.monthly, terms().schedule)
   expect schedule.date_of(date("2027-01-07"), each(100_000, Int.max_value())) is none
 }
-
-// A caller's own JSON, which has a contract as one of its parts.
-data Call is Json { terms: Contract }
-
-test "a fixed fee of 1.250 is refused in a contract that's decoded directly" {
-  text = contract_text.replace(`"remainder"`, with_fixed_fee("1.250"))
-  expect json.decode_strict<Contract>(text) fails json.Error(_)
-  expect json.decode_strict<Call>(`{"terms": ` + text + "}") fails json.Error { path: "terms", .. }
-}

@@ -5,14 +5,32 @@ import ./bank
 import ./contract
 import ./model
 import ./record
+import ./samples
 
 // A program's own JSON, which has one of them as a part.
 data Call<T> { parts: List<T> }
 
 Call<T: Json> is Json
 
+fn call_with(part: Str) -> Text { `{"parts": [PART]}`.replace("PART", part) }
+
+fn expect_refused_directly<T: Json + Owned>(text: Str) {
+  expect json.decode_strict<T>(text) fails json.Error(_)
+  expect json.decode_strict<Call<T>>(call_with(text)) fails json.Error { path: "parts[0]", .. }
+}
+
+test "a fixed fee of 1.250 is refused in a contract that's decoded directly" {
+  expect_refused_directly<contract.Contract>(samples.contract_with_fixed_fee("1.250"))
+}
+
+test "a deposit of 1.250 is refused in a record that's decoded directly" {
+  expect_refused_directly<record.Record>(
+    `{"deposits": [{"date": "2027-01-20", "amount": 1}, {"date": "2027-02-10", "amount": 1.250}]}`
+  )
+}
+
 fn decoded_every_way<T: Json + Owned + Copy>(text: Str) -> List<T?> {
-  call = `{"parts": [` + text + "]}"
+  call = call_with(text)
   [
     json.try_decode<T>(text),
     json.decode<T>(text) catch _ { none },

@@ -128,12 +128,3 @@ test "a sale is named by its id, as text" {
 test "a sale's id isn't a figure" {
   expect refusal(`{"installments": [{"sale": "A17", "number": 1}]}`).contains("has no figure")
 }
-
-// A caller's own JSON, which has a record as one of its parts.
-data Call is Json { bank: Record }
-
-test "a deposit of 1.250 is refused in a record that's decoded directly" {
-  text = second_deposit("1.250")
-  expect json.decode_strict<Record>(text) fails json.Error(_)
-  expect json.decode_strict<Call>(`{"bank": ` + text + "}") fails json.Error { path: "bank", .. }
-}
