@@ -1,11 +1,6 @@
-import ./samples { date, deposit, early, four_sales, holidays, record_text, sale_with, terms }
+import ./samples { date, deposit, early_payout, four_sales_payout, record_text }
 
-fn compared(record: Record) -> Difference? {
-  first_difference(
-    payout.rebuild(sale_with([early(2, 3, "2027-01-20")]), terms(), holidays()),
-    record,
-  )
-}
+fn compared(record: Record) -> Difference? { first_difference(early_payout(), record) }
 
 // Compares the correct record, after making some replacements in its text.
 fn with_mistakes(mistakes: [(Str, Str)]) -> Difference? {
@@ -126,7 +121,7 @@ test "a single sale's list has to be complete, whatever the period" {
 }
 
 test "the shortfall counts only the deposits that a statement reaches" {
-  rebuilt = payout.rebuild(sale_with([early(2, 3, "2027-01-20")]), terms(), holidays())
+  rebuilt = early_payout()
   statement = Record { deposits: [deposit("2027-01-20", 621)] }
   expect shortfall(rebuilt, statement) == 322.49
   expect shortfall(rebuilt, Record { ..statement, deposits_through: date("2027-02-09") }) == -0.88
@@ -142,7 +137,7 @@ fn shared_day() -> List<Line> {
 
 // Compares a statement for that day alone, which has the right deposit.
 fn compared_on_shared_day(lines: List<Line>) -> Difference? {
-  first_difference(payout.rebuild_all(four_sales(), terms(), holidays()), Record {
+  first_difference(four_sales_payout(), Record {
     installments: lines,
     deposits: [deposit("2027-02-10", 1171.26)],
     deposits_from: date("2027-02-10"),

@@ -1,4 +1,4 @@
-import ./samples { contract_text, date, terms }
+import ./samples { Group, contract_text, contract_with_fixed_fee, date, terms }
 
 test "a fee band includes both of its ends" {
   percents = [1, 2, 6, 7, 12, 13].map(count => terms().fee_percent(count))
@@ -25,10 +25,12 @@ test "a contract can choose its schedule and its rounding" {
     == :days(Intervals { first: 31, then: 30 })
 }
 
-fn refusal(from: Str, to: Str) -> Text {
-  _ = parse(contract_text.replace(from, to)) catch e { return "{e}" }
+fn refusal_of(text: Str) -> Text {
+  _ = parse(text) catch e { return "{e}" }
   "accepted"
 }
+
+fn refusal(from: Str, to: Str) -> Text { refusal_of(contract_text.replace(from, to)) }
 
 test "a mistake in a contract is refused, with its place" {
   expect refusal(`"to": 6`, `"to": 7`) == `"fees": has two bands that overlap`
@@ -38,11 +40,7 @@ test "a mistake in a contract is refused, with its place" {
   expect refusal("early_percent", "erly_percent").contains("erly_percent_per_month")
 }
 
-fn with_fixed_fee(written: Str) -> Text { "\"fixed_fee\": {written}, \"remainder\"" }
-
-fn read_fixed_fee(written: Str) -> Amount {
-  parse(contract_text.replace(`"remainder"`, with_fixed_fee(written))).fixed_fee
-}
+fn read_fixed_fee(written: Str) -> Amount { parse(contract_with_fixed_fee(written)).fixed_fee }
 
 test "a fixed fee is in reais, and is 0 if it's left out" {
   expect ["0.50", `"0.5"`, "2", "0"].map(written => read_fixed_fee(written)) == [0.50, 0.50, 2, 0]
@@ -51,22 +49,21 @@ test "a fixed fee is in reais, and is 0 if it's left out" {
 
 test "a fixed fee that isn't a whole number of centavos from 0 up is refused, by its name" {
   written = each("-0.50", "-0.01", "0.3951", "0.395", "1e-3", "1e30", `"0,50"`, "null")
-  expect refusal(`"remainder"`, with_fixed_fee(written)).starts_with(`"fixed_fee": `)
+  expect refusal_of(contract_with_fixed_fee(written)).starts_with(`"fixed_fee": `)
 }
 
 type Thousands = Int where 1 <= it <= 999
-type Group = Int where 0 <= it <= 999
 
 test "a fixed fee that could mean thousands is never read" (high: Thousands, low: Group) {
   for quote in ["", `"`] {
     written = "{quote}{high}.{low.zero_pad(3)}{quote}"
-    expect refusal(`"remainder"`, with_fixed_fee(written)).starts_with(`"fixed_fee": `)
+    expect refusal_of(contract_with_fixed_fee(written)).starts_with(`"fixed_fee": `)
   }
 }
 
 test "a fixed fee of 1.250 is refused with the way to write it" {
   written = each("1.250", "1.000", `"1\u002e25\u0030"`)
-  expect refusal(`"remainder"`, with_fixed_fee(written))
+  expect refusal_of(contract_with_fixed_fee(written))
     .starts_with(`"fixed_fee": has three digits after its point`)
   expect refusal(`"remainder"`, `"fixed\u005ffee": 1.250, "remainder"`).contains("three digits")
 }

@@ -279,7 +279,7 @@ test "an explanation of many sales has their figures, for every day or for one" 
 }
 
 test "one day's amounts line up to the width of all the sales' total" {
-  bundle = payout.rebuild_all(four_sales(), terms(), holidays())
+  bundle = samples.four_sales_payout()
   expect explain(bundle, on: date("2027-03-09")) == """
     4 sales
       Leftover centavos go on the first installment.

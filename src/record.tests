@@ -1,7 +1,7 @@
 import ./bank
 import ./comparison
 import ./model
-import ./samples { deposit, record_text }
+import ./samples { Group, deposit, record_text }
 
 fn refusal(text: Str) -> Text {
   _ = parse(text) catch e { return "{e}" }
@@ -45,8 +45,6 @@ fn around_amounts(text: Str) -> List<(Text, Text)> {
 
   cuts
 }
-
-type Group = Int where 0 <= it <= 999
 
 test "no amount in a record may look like thousands" (seed: u64, thousands: Group, units: Group) {
   recorded = bank.keep_books(model.rebuilt(model.busy_case(seed)), seed).record

@@ -4,7 +4,7 @@ import ./calendar { Calendar }
 import ./contract { Contract }
 import ./deposits { Deposit }
 import ./money { Amount }
-import ./payout { EarlyRequest, Sale, Sales }
+import ./payout { EarlyRequest, Payout, Sale, Sales }
 import ./split { Count }
 
 pub fn date(text: Str) -> Date { Date.parse(text) else panic("a test's date is valid") }
@@ -74,7 +74,14 @@ pub fn contract_with_fixed_fee(written: Str) -> Text {
   contract_text.replace(`"remainder"`, "\"fixed_fee\": {written}, \"remainder\"")
 }
 
-// A correct record of the sample sale, with installments 2 and 3 paid early on 2027-01-20.
+// The sample sale, with installments 2 and 3 paid early on 2027-01-20.
+pub fn early_payout() -> Payout {
+  payout.rebuild(sale_with([early(2, 3, "2027-01-20")]), terms(), holidays())
+}
+
+pub fn four_sales_payout() -> Payout { payout.rebuild_all(four_sales(), terms(), holidays()) }
+
+// A correct record of `early_payout()`.
 pub const record_text = `
   {
     "installments": [
@@ -88,3 +95,6 @@ pub const record_text = `
     "deposits": [{"date": "2027-01-20", "amount": 620.12}, {"date": "2027-02-10", "amount": 323.37}]
   }
   `
+
+// The digits on either side of a thousands separator.
+pub type Group = Int where 0 <= it <= 999

@@ -1,4 +1,4 @@
-import ./samples { early }
+import ./samples { Group, early }
 import ./wording
 
 test "an amount may have a decimal point or a decimal comma" {
@@ -18,8 +18,6 @@ test "an amount that could be misread is refused" {
   expect TypedAmount.read(each("1.000", "1,000", "1,234.50", "12.34,50", "1.000.000", "1e3"))
     is none
 }
-
-type Group = Int where 0 <= it <= 999
 
 test "no amount that looks like thousands is read as a few reais" (thousands: Group, units: Group) {
   for mark in [".", ","] {

@@ -1,12 +1,15 @@
 import ./bank
 import ./model
-import ./samples { early, four_sales, holidays, record_text, sale_with, terms }
+import ./samples { early_payout, four_sales_payout, holidays, record_text, terms }
 
 // The verdict's lines, without its heading or their indents.
-fn lines_for(text: Str) -> List<Text> {
-  rebuilt = payout.rebuild(sale_with([early(2, 3, "2027-01-20")]), terms(), holidays())
-  of(rebuilt, record.parse(text)).text.lines()[1..].map(line => "{line.trim()}")
+fn lines_of(rebuilt: Payout, recorded: Record) -> List<Text> {
+  of(rebuilt, recorded).text.lines()[1..].map(line => "{line.trim()}")
 }
+
+fn lines_for(text: Str) -> List<Text> { lines_of(early_payout(), record.parse(text)) }
+
+fn bundle_lines_for(text: Str) -> List<Text> { lines_of(four_sales_payout(), record.parse(text)) }
 
 test "a complete and correct record agrees" {
   expect lines_for(record_text) == [
@@ -79,11 +82,6 @@ test "an early-payment rate is a figure to compare only on an early installment"
   expect lines_for(on_time) fails NothingToCompare(:only_ignored_rates)
   expect lines_for(on_time.replace(`, {"number": 3}`, ""))[0]
     == "First difference: the entry for installment 3"
-}
-
-fn bundle_lines_for(text: Str) -> List<Text> {
-  bundle = payout.rebuild_all(four_sales(), terms(), holidays())
-  of(bundle, record.parse(text)).text.lines()[1..].map(line => "{line.trim()}")
 }
 
 test "installments name their sales if there are many, and otherwise can't" {
@@ -174,7 +172,7 @@ fn expect_true_verdict(rebuilt: Payout, seed: u64) {
     expected.push("Not in the record, so not checked: {gaps.join(", ")}.")
   }
 
-  expect of(rebuilt, books.record).text.lines()[1..].map(line => "{line.trim()}") == expected
+  expect lines_of(rebuilt, books.record) == expected
 }
 
 test "a verdict has the bank's mistake, if it made one, and the true shortfall" (seed: u64) {
@@ -203,9 +201,9 @@ test "any day is truly called right, short, too much or not checked" (seed: u64)
 }
 
 test "a day with nothing due or paid has the right total, if the statement covers it" {
-  bundle = payout.rebuild_all(four_sales(), terms(), holidays())
-  expect of_day(bundle, Record { deposits: [] }, samples.date("2027-02-09")).lines() == [
-    "On Tue 2027-02-09 the bank deposited R$ 0,00, which is the right total.",
-    "The comparison below covers other days too.",
-  ]
+  expect of_day(four_sales_payout(), Record { deposits: [] }, samples.date("2027-02-09")).lines()
+    == [
+      "On Tue 2027-02-09 the bank deposited R$ 0,00, which is the right total.",
+      "The comparison below covers other days too.",
+    ]
 }
