@@ -6,8 +6,10 @@ test "a fee band includes both of its ends" {
 }
 
 test "a fee table may be unsorted, and may have gaps" {
-  fees = `[{"from": 7, "to": 9, "percent": 4}, {"from": 1, "to": 2, "percent": 0}]`
-  contract = parse(`{"remainder": "last", "fees": ` + fees + "}")
+  contract = parse(`
+    {"remainder": "last",
+     "fees": [{"from": 7, "to": 9, "percent": 4}, {"from": 1, "to": 2, "percent": 0}]}
+    `)
   expect [2, 3, 7].map(count => contract.fee_percent(count)) == [0, none, 4]
 }
 
@@ -18,10 +20,10 @@ test "unless a contract says otherwise, it pays every 30 days and rounds halves 
 }
 
 test "a contract can choose its schedule and its rounding" {
-  start = `{"fees": [], "remainder": "spread", "rounding": "down", "schedule": `
-  expect parse(start + `{"type": "monthly"}}`)
+  text = `{"fees": [], "remainder": "spread", "rounding": "down", "schedule": SCHEDULE}`
+  expect parse(text.replace("SCHEDULE", `{"type": "monthly"}`))
     == Contract { fees: [], remainder: :spread, rounding: :down, schedule: :monthly }
-  expect parse(start + `{"type": "days", "first": 31, "then": 30}}`).schedule
+  expect parse(text.replace("SCHEDULE", `{"type": "days", "first": 31, "then": 30}`)).schedule
     == :days(Intervals { first: 31, then: 30 })
 }
 

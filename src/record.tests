@@ -22,8 +22,8 @@ test "a record with nothing to compare is refused" {
 test "any one figure, on any installment, makes a record valid" {
   name = each(comparison.Step.all).name
   value = if name.ends_with("_on") { `"2027-02-10"` } else { "0" }
-  expect refusal(`{"installments": [{"number": 1}, {"number": 2, ` + "\"{name}\": {value}}]}")
-    == "accepted"
+  text = `{"installments": [{"number": 1}, {"number": 2, "NAME": VALUE}]}`
+  expect refusal(text.replace("NAME", name).replace("VALUE", value)) == "accepted"
 }
 
 test "a misspelled, negative or too precise figure is refused" {
@@ -92,22 +92,22 @@ test "a figure that's given twice is refused, so that neither goes unchecked" {
 }
 
 test "a statement can't list a deposit after its own end" {
-  deposits = `{"deposits": [{"date": "2027-01-20", "amount": 1}], "deposits_through": `
-  expect refusal(deposits + `"2027-01-20"}`) == "accepted"
-  expect refusal(deposits + `"2027-01-19"}`).contains("has a deposit after")
+  text = `{"deposits": [{"date": "2027-01-20", "amount": 1}], "deposits_through": "END"}`
+  expect refusal(text.replace("END", "2027-01-20")) == "accepted"
+  expect refusal(text.replace("END", "2027-01-19")).contains("has a deposit after")
 }
 
 test "a statement can't list a deposit before its own start" {
-  deposits = `{"deposits": [{"date": "2027-01-20", "amount": 1}], "deposits_from": `
-  expect refusal(deposits + `"2027-01-20"}`) == "accepted"
-  expect refusal(deposits + `"2027-01-21"}`) == `has a deposit before "deposits_from"`
+  text = `{"deposits": [{"date": "2027-01-20", "amount": 1}], "deposits_from": "START"}`
+  expect refusal(text.replace("START", "2027-01-20")) == "accepted"
+  expect refusal(text.replace("START", "2027-01-21")) == `has a deposit before "deposits_from"`
 }
 
 test "a period may be one day, but can't end before it starts" {
-  list = each(`{"deposits": []`, `{"installments": [{"number": 1, "fee": 1}]`)
-  period = list + `, "deposits_from": "2027-01-20", "deposits_through": `
-  expect refusal(period + `"2027-01-20"}`) == "accepted"
-  expect refusal(period + `"2027-01-19"}`)
+  list = each(`"deposits": []`, `"installments": [{"number": 1, "fee": 1}]`)
+  text = `{LIST, "deposits_from": "2027-01-20", "deposits_through": "END"}`.replace("LIST", list)
+  expect refusal(text.replace("END", "2027-01-20")) == "accepted"
+  expect refusal(text.replace("END", "2027-01-19"))
     == `has a "deposits_through" that's before its "deposits_from"`
 }
 

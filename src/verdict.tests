@@ -1,6 +1,7 @@
 import ./bank
 import ./model
-import ./samples { early_payout, four_sales_payout, holidays, record_text, terms }
+import ./record { Line }
+import ./samples { date, deposit, early_payout, four_sales_payout, holidays, record_text, terms }
 
 // The verdict's lines, without its heading or their indents.
 fn lines_of(rebuilt: Payout, recorded: Record) -> List<Text> {
@@ -99,31 +100,37 @@ test "a record of many sales that has only ignored rates is refused" {
     == "Every figure in the record agrees."
 }
 
-// A statement for days on which none of the sample sales is paid.
-const quiet_days =
-  `{"deposits_from": "2027-01-21", "deposits_through": "2027-02-09", "deposits": []`
+// An empty statement for days on which none of the sample sales is paid.
+fn quiet_days() -> Record {
+  Record { deposits: [], deposits_from: date("2027-01-21"), deposits_through: date("2027-02-09") }
+}
 
 test "an empty statement is compared as soon as its period has a deposit" {
-  expect lines_for(quiet_days + "}") fails NothingToCompare(:empty_period)
-  expect lines_for(quiet_days.replace("01-21", "01-20") + "}")[0]
+  rebuilt = early_payout()
+  expect of(rebuilt, quiet_days()) fails NothingToCompare(:empty_period)
+  expect lines_of(rebuilt, Record { ..quiet_days(), deposits_from: date("2027-01-20") })[0]
     == "First difference: the deposit on Wed 2027-01-20"
-  expect lines_for(quiet_days.replace("02-09", "02-10") + "}")[0]
+  expect lines_of(rebuilt, Record { ..quiet_days(), deposits_through: date("2027-02-10") })[0]
     == "First difference: the deposit on Wed 2027-02-10"
 }
 
 test "a deposit that's listed is compared, even if nothing was due" {
-  listed = quiet_days.replace("[]", `[{"date": "2027-02-01", "amount": AMOUNT}]}`)
-  expect lines_for(listed.replace("AMOUNT", "0"))[0] == "Every figure in the record agrees."
-  expect lines_for(listed.replace("AMOUNT", "0.01"))[0]
-    == "First difference: the deposit on Mon 2027-02-01"
+  nothing = Record { ..quiet_days(), deposits: [deposit("2027-02-01", 0)] }
+  expect lines_of(early_payout(), nothing)[0] == "Every figure in the record agrees."
+
+  centavo = Record { ..quiet_days(), deposits: [deposit("2027-02-01", 0.01)] }
+  expect lines_of(early_payout(), centavo)[0] == "First difference: the deposit on Mon 2027-02-01"
 }
 
 test "an empty statement isn't saved by an ignored rate, but a wrong list is still named" {
-  rate = quiet_days + `, "installments": [{"sale": "B2", "number": 1, "discount_percent": 5}]}`
-  expect bundle_lines_for(rate) fails NothingToCompare(:empty_period)
-  expect bundle_lines_for(rate.replace("B2", "Z9"))[0]
+  rate = Line { sale: "B2", number: 1, discount_percent: 5 }
+  ignored = Record { ..quiet_days(), installments: [rate] }
+  expect of(four_sales_payout(), ignored) fails NothingToCompare(:empty_period)
+
+  unknown = Record { ..quiet_days(), installments: [Line { ..rate, sale: "Z9" }] }
+  expect lines_of(four_sales_payout(), unknown)[0]
     == "First difference: the entry for installment 1 of sale Z9"
-  expect lines_for(quiet_days + `, "installments": []}`)[0]
+  expect lines_of(early_payout(), Record { ..quiet_days(), installments: [] })[0]
     == "First difference: the entry for installment 1"
 }
 
@@ -188,22 +195,21 @@ test "any day is truly called right, short, too much or not checked" (seed: u64)
   books = bank.keep_books(rebuilt, seed)
   no_deposits = Record {
     ..books.record,
-    installments: [record.Line { sale: "b", number: 1, fee: 0 }],
+    installments: [Line { sale: "b", number: 1, fee: 0 }],
     deposits: none,
   }
 
   for draw in 0..10 {
-    date = bank.day_to_show(rebuilt, books, seed +% u64(draw))
+    shown = bank.day_to_show(rebuilt, books, seed +% u64(draw))
     for recorded in [books.record, no_deposits] {
-      expect of_day(rebuilt, recorded, date) == bank.said_of_day(rebuilt, recorded, date)
+      expect of_day(rebuilt, recorded, shown) == bank.said_of_day(rebuilt, recorded, shown)
     }
   }
 }
 
 test "a day with nothing due or paid has the right total, if the statement covers it" {
-  expect of_day(four_sales_payout(), Record { deposits: [] }, samples.date("2027-02-09")).lines()
-    == [
-      "On Tue 2027-02-09 the bank deposited R$ 0,00, which is the right total.",
-      "The comparison below covers other days too.",
-    ]
+  expect of_day(four_sales_payout(), Record { deposits: [] }, date("2027-02-09")).lines() == [
+    "On Tue 2027-02-09 the bank deposited R$ 0,00, which is the right total.",
+    "The comparison below covers other days too.",
+  ]
 }
