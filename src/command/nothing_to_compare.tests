@@ -1,7 +1,7 @@
 // The command refuses a record that could only agree by saying nothing.
 import server/scenarios
 import ../samples
-import ./tool { Files, empty_period, flat_contract, refused, report, run_tool }
+import ./tool { Files, empty_period, flat_contract, refused, report, run_tool, to_christmas }
 
 // It's paid on 2027-02-10.
 const single_payment = "--date 2027-01-07 --amount 1.000,00 --installments 1"
@@ -81,4 +81,51 @@ test "an empty statement agrees if one of its installments has a figure" with sc
     """
 
   expect run_tool(single_payment, Files { record }) == report(0, [expected])
+}
+
+test "a deposit of R$ 0,00 has to be listed for its statement to agree" with scenarios {
+  options = "--date 2027-01-07 --amount 1,02 --installments 2"
+  files = Files {
+    contract: `
+      {"fees": [{"from": 1, "to": 12, "percent": 2.99}], "remainder": "first", "fixed_fee": 0.490}
+      `,
+    holidays: to_christmas,
+  }
+
+  empty = `{"deposits_through": "2027-02-28", "deposits": []}`
+  expect run_tool(options, Files { ..files, record: empty }) == refused(empty_period)
+
+  expected = """
+    Sale of R$ 1,02 on Thu 2027-01-07, in 2 installments
+      Installments are due 30 days after the sale, and then every 30 days.
+      Fees and discounts are rounded to the nearest centavo, with halves going up.
+
+    Deposit of R$ 0,00 on Wed 2027-02-10
+      Installment 1 of 2
+        Due on Wed 2027-02-10, moved from Sat 2027-02-06 (weekend, Carnaval).
+          R$ 0,51  share of the sale
+        - R$ 0,51  card fee, 2,99% plus a fixed R$ 0,49
+        = R$ 0,00  net
+
+    Deposit of R$ 0,49 on Mon 2027-03-08
+      Installment 2 of 2
+        Due on Mon 2027-03-08.
+          R$ 0,51  share of the sale
+        - R$ 0,02  card fee, 2,99%
+        = R$ 0,49  net
+
+    In all
+          R$ 1,02  sale
+        - R$ 0,53  card fees
+        - R$ 0,00  early-payment discounts
+        = R$ 0,49  deposited
+
+    Comparison with the bank's record
+      Every figure in the record agrees.
+      The bank's deposits come to R$ 0,00, which is the right total.
+      Not in the record, so not checked: installments, deposits after Sun 2027-02-28.
+    """
+
+  listed = `{"deposits_through": "2027-02-28", "deposits": [{"date": "2027-02-10", "amount": 0}]}`
+  expect run_tool(options, Files { ..files, record: listed }) == report(0, [expected])
 }
