@@ -70,6 +70,13 @@ test "a fixed fee of 1.250 is refused with the way to write it" {
   expect refusal(`"remainder"`, `"fixed\u005ffee": 1.250, "remainder"`).contains("three digits")
 }
 
+test "any other mistake in a contract is named before a fixed fee that could mean thousands" {
+  expect refusal_of(contract_with_fixed_fee("1.250").replace("2.99", "101"))
+    .starts_with(`"fees[1].percent": `)
+  expect refusal_of(contract_with_fixed_fee("1.251"))
+    == refusal_of(contract_with_fixed_fee("1.2511"))
+}
+
 test "a fixed fee that couldn't mean thousands may have trailing zeros" {
   expect ["0.500", `"0.500"`, "0.000", "1.2500"].map(written => read_fixed_fee(written))
     == [0.50, 0.50, 0, 1.25]

@@ -77,3 +77,12 @@ test "a record is decoded as it's parsed, or refused if it isn't" (seed: u64) {
     for decoded in decoded_every_way<record.Record>(text) { expect decoded == parsed }
   }
 }
+
+// These values have every field, so one that's lost on its way through `Written` would show.
+test "any contract is read back as it was written" (terms: contract.Contract) {
+  expect contract.parse(json.encode(terms)) == terms
+}
+
+test "any record is read back as it was written" (recorded: record.Record) {
+  expect record.parse(json.encode(recorded)) == recorded
+}

@@ -70,6 +70,11 @@ test "three digits after the point are refused however they're written" {
   expect refusal(second_deposit(amount)).starts_with(`"deposits[1].amount": has three digits`)
 }
 
+test "an amount that could mean thousands is named before any other mistake in a record" {
+  text = `{"installments": [{"sale": null, "nett": 1}], "deposits": [{"amount": 1.250}]}`
+  expect refusal(text).starts_with(`"deposits[0].amount": has three digits`)
+}
+
 test "an amount may have fewer or more digits after its point" {
   quote = each("", `"`)
   (written, centavos) =

@@ -41,6 +41,13 @@ test "the first bad line is refused by its number, which counts blank lines" {
   expect_refused(header, :date)
 }
 
+test "a refusal says how to write the header, an id or an amount" {
+  expect Mistake.header.message == "expected the header id;date;amount;installments;early"
+  expect Mistake.id.message == "the id must be one or more ASCII letters, digits, - or _"
+  expect Mistake.amount.message
+    == "the amount must be above zero, and written like 1234.56, 1234,56 or 1.234,56"
+}
+
 test "an id has only ASCII letters, digits, hyphens and underscores" {
   expect_refused(each("", "A 1", `"A"`, "ç", "#A", "A.1") + ";2027-01-11;250,00;1;", :id)
 }
