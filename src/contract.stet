@@ -69,50 +69,13 @@ pub proof fn dates_rise(schedule: Schedule, sold_on: Date, earlier: Count, later
   }
 }
 
-const default_schedule = Schedule.days(Intervals { first: 30, then: 30 })
-const default_rounding = Rounding.half_up
-
 pub data Contract {
   fees: FeeTable,
   remainder: Remainder,
-  schedule: Schedule = default_schedule,
-  rounding: Rounding = default_rounding,
+  schedule: Schedule = :days(Intervals { first: 30, then: 30 }),
+  rounding: Rounding = :half_up,
   early_percent_per_month: Percent? = none,  // None if the contract doesn't offer early payment.
   fixed_fee: Amount = 0,  // Charged once on each sale, beside the fee table's percentage.
-}
-
-// Every way of decoding a Contract goes through `parse`. With no line for Json, one that's inside a
-// caller's own type would still be read, field by field.
-pub Contract is Json {
-  fn put_to(self, edit out: json.Out, depth: format.Levels) {
-    Contract { fees, remainder, schedule, rounding, early_percent_per_month, fixed_fee } = self
-    written = Written { fees, remainder, schedule, rounding, early_percent_per_month, fixed_fee }
-    Json.put_to(written, edit out, depth)
-  }
-
-  fn get_from<I: format.Reader of json.In>(edit input: I, _: format.Levels) -> Contract? {
-    parsed: Contract? = try input.json(text => some(parse(text) catch _ { none }))
-    input.read_or_unfit(parsed, "isn't a valid contract. contract.parse says why")
-  }
-}
-
-// A Contract's fields, as JSON has them.
-data Written is Json {
-  fees: FeeTable,
-  remainder: Remainder,
-  schedule: Schedule = default_schedule,
-  rounding: Rounding = default_rounding,
-  early_percent_per_month: Percent? = none,
-  fixed_fee: Amount = 0,
-}
-
-// An unknown name is refused, since a misspelled term would otherwise take its default.
-pub fn parse(text: Str) -> Contract fails json.Error {
-  Written { fees, remainder, schedule, rounding, early_percent_per_month, fixed_fee } =
-    json.decode_strict<Written>(text)
-  document = json.parse(text)
-  thousands.refuse_unless_below_one(document.at("fixed_fee"))
-  Contract { fees, remainder, schedule, rounding, early_percent_per_month, fixed_fee }
 }
 
 pub fn Contract.fee_percent(self, count: Count) -> Percent? {
@@ -123,4 +86,65 @@ pub fn Contract.fee_percent(self, count: Count) -> Percent? {
   claim (result is none) == @fees.all(band => count < band.from or band.to < count)
 
   @fees.first_where(band => band.covers(count))?.percent
+}
+
+// An unknown name is refused, since a misspelled term would otherwise take its default.
+pub fn parse(text: Str) -> Contract fails json.Error {
+  written = json.decode_strict<Written>(text)
+
+  // Unlike in `record.parse`, this comes after decoding, so any other mistake is named first. That
+  // includes a fraction of a centavo, as in 1.251, which is the likelier slip in a fee of a few
+  // reais.
+  thousands.check_unless_below_one(json.parse(text).at("fixed_fee"))
+  written.contract()
+}
+
+// Stet's own reader would take 1.250 for R$ 1,25, and it's used even on a Contract that's inside a
+// caller's own type. This replaces it, so that every way of decoding goes through `parse`.
+pub Contract is Json {
+  fn put_to(self, edit out: json.Out, depth: format.Levels) {
+    Json.put_to(Written.of_contract(self), edit out, depth)
+  }
+
+  fn get_from<I: format.Reader of json.In>(edit input: I, _: format.Levels) -> Contract? {
+    parsed: Contract? = try input.json(text => some(parse(text) catch _ { none }))
+    input.read_or_unfit(parsed, "isn't a valid contract. contract.parse says why")
+  }
+}
+
+// The language forces this copy of Contract's fields. A type has only one reader and writer for
+// JSON, and Contract's are replaced above, so it takes a second type to get Stet's own. Nor can one
+// type be spread into another, so a new field goes here and in both conversions.
+data Written is Json {
+  fees: FeeTable,
+  remainder: Remainder,
+  schedule: Schedule = defaults.schedule,
+  rounding: Rounding = defaults.rounding,
+  early_percent_per_month: Percent?,
+  fixed_fee: Amount = defaults.fixed_fee,
+}
+
+// Only its fields that have defaults are read.
+const defaults = Contract { fees: [], remainder: :first }
+
+fn Written.contract(take self) -> Contract {
+  Contract {
+    fees: @fees,
+    remainder: @remainder,
+    schedule: @schedule,
+    rounding: @rounding,
+    early_percent_per_month: @early_percent_per_month,
+    fixed_fee: @fixed_fee,
+  }
+}
+
+fn Written.of_contract(contract: Contract) -> Written {
+  Written {
+    fees: contract.fees,
+    remainder: contract.remainder,
+    schedule: contract.schedule,
+    rounding: contract.rounding,
+    early_percent_per_month: contract.early_percent_per_month,
+    fixed_fee: contract.fixed_fee,
+  }
 }

@@ -37,29 +37,6 @@ pub data Record {
   deposits_through: Date? = none,  // For a statement that ends before the last deposit is due.
 } where flaw(installments, deposits, deposits_from, deposits_through) is none
 
-// Every way of decoding a Record goes through `parse`. With no line for Json, one that's inside a
-// caller's own type would still be read, field by field.
-pub Record is Json {
-  fn put_to(self, edit out: json.Out, depth: format.Levels) {
-    Record { installments, deposits, deposits_from, deposits_through } = self
-    written = Written { installments, deposits, deposits_from, deposits_through }
-    Json.put_to(written, edit out, depth)
-  }
-
-  fn get_from<I: format.Reader of json.In>(edit input: I, _: format.Levels) -> Record? {
-    parsed: Record? = try input.json(text => some(parse(text) catch _ { none }))
-    input.read_or_unfit(parsed, "isn't a valid record. record.parse says why")
-  }
-}
-
-// A Record's fields, as JSON has them.
-data Written is Json {
-  installments: List<Line>?,
-  deposits: Deposits?,
-  deposits_from: Date?,
-  deposits_through: Date?,
-}
-
 // Says why these can't be a Record's fields.
 fn flaw(installments: List<Line>?, deposits: Deposits?, from: Date?, through: Date?) -> LogLine? {
   if deposits is none and not has_figure(installments) {
@@ -91,25 +68,39 @@ fn is_in_order(from: Date?, through: Date?) -> Bool {
   first <= last
 }
 
+// Whether this day is in the statement's period.
+pub fn Record.reaches(self, date: Date) -> Bool {
+  (@deposits_from else date) <= date <= (@deposits_through else date)
+}
+
 // An unknown name is refused, since a misspelled figure would otherwise go unchecked.
 pub fn parse(text: Str) -> Record fails json.Error {
+  // Unlike in `contract.parse`, this comes before decoding. A deposit of 1.251 is likely to mean
+  // thousands, and decoding would only call it too precise.
+  check_as_written(text)
+  json.decode_strict<Written>(text).record()
+}
+
+// Looks for the mistakes that decoding would hide. The parsed document is large, so it's kept to
+// this function, and is freed before decoding starts. Using it any later would take a full record
+// of 300000 sales from 3.5 GB to 4 GB.
+fn check_as_written(text: Str) fails json.Error {
   // A repeated name is left to `decode_strict`, which says where it is.
   document = json.parse_with(text, json.Options { allow_duplicates: true })
-  refuse_thousands(document.at("installments"), ["gross", "fee", "discount", "net"])
-  refuse_thousands(document.at("deposits"), ["amount"])
-  refuse_null_sales(document.at("installments"))
+  check_amounts(document.at("installments"), ["gross", "fee", "discount", "net"])
+  check_amounts(document.at("deposits"), ["amount"])
+  check_no_null_sale(document.at("installments"))
+}
 
-  Written { installments, deposits, deposits_from, deposits_through } =
-    json.decode_strict<Written>(text)
-  if flaw(installments, deposits, deposits_from, deposits_through) is some(reason) {
-    fail json.Error { path: "", reason }
+fn check_amounts(list: json.Node, names: [Str]) {
+  :list(items) = list.value() else return
+  for item in items {
+    for name in names { thousands.check(item.at(name)) }
   }
-
-  Record { installments, deposits, deposits_from, deposits_through }
 }
 
 // Once it's decoded, a null would pass for a single sale's line, which can't have the name at all.
-fn refuse_null_sales(list: json.Node) {
+fn check_no_null_sale(list: json.Node) {
   :list(items) = list.value() else return
   for item in items {
     sale = item.at("sale")
@@ -117,14 +108,46 @@ fn refuse_null_sales(list: json.Node) {
   }
 }
 
-fn refuse_thousands(list: json.Node, amount_names: [Str]) {
-  :list(items) = list.value() else return
-  for item in items {
-    for name in amount_names { thousands.refuse(item.at(name)) }
+// This replaces Stet's own reader, so that every way of decoding goes through `parse`, even for a
+// Record that's inside a caller's own type.
+pub Record is Json {
+  fn put_to(self, edit out: json.Out, depth: format.Levels) {
+    Json.put_to(Written.of_record(self), edit out, depth)
+  }
+
+  fn get_from<I: format.Reader of json.In>(edit input: I, _: format.Levels) -> Record? {
+    parsed: Record? = try input.json(text => some(parse(text) catch _ { none }))
+    input.read_or_unfit(parsed, "isn't a valid record. record.parse says why")
   }
 }
 
-// Whether this day is in the statement's period.
-pub fn Record.reaches(self, date: Date) -> Bool {
-  (@deposits_from else date) <= date <= (@deposits_through else date)
+// The language forces this copy of Record's fields, for the reason that's given at contract.stet's
+// `Written`. A new field goes here and in both conversions.
+data Written is Json {
+  installments: List<Line>?,
+  deposits: Deposits?,
+  deposits_from: Date?,
+  deposits_through: Date?,
+}
+
+fn Written.record(take self) -> Record fails json.Error {
+  if flaw(@installments, @deposits, @deposits_from, @deposits_through) is some(reason) {
+    fail json.Error { path: "", reason }
+  }
+
+  Record {
+    installments: @installments,
+    deposits: @deposits,
+    deposits_from: @deposits_from,
+    deposits_through: @deposits_through,
+  }
+}
+
+fn Written.of_record(record: Record) -> Written {
+  Written {
+    installments: record.installments,
+    deposits: record.deposits,
+    deposits_from: record.deposits_from,
+    deposits_through: record.deposits_through,
+  }
 }

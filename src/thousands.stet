@@ -4,7 +4,8 @@ import json
 
 const digits = ascii_set("0123456789")
 
-pub fn refuse(amount: json.Node) fails json.Error {
+// Fails if the amount could mean thousands.
+pub fn check(amount: json.Node) fails json.Error {
   if amount.value() is :number(written) | :text(written) and has_three_places(written) {
     fail amount.error(
       "has three digits after its point, so it could mean thousands. Write it with no thousands separator and two decimal places, as in 1250.00 or 1.25"
@@ -13,9 +14,9 @@ pub fn refuse(amount: json.Node) fails json.Error {
 }
 
 // Lets 0.500 through, since nobody writes thousands that way.
-pub fn refuse_unless_below_one(amount: json.Node) fails json.Error {
+pub fn check_unless_below_one(amount: json.Node) fails json.Error {
   if amount.value() is :number(written) | :text(written) and written.starts_with("0.") { return }
-  refuse(amount)
+  check(amount)
 }
 
 fn has_three_places(number: Str) -> Bool {
