@@ -141,7 +141,7 @@ pub fn first_difference(payout: Payout, record: Record) -> Difference? {
   }
 
   recorded = try record.deposits
-  :deposit(try wrong_deposit(deposits_reached(payout, record), recorded))
+  :deposit(try wrong_deposit(deposits_in_period(payout, record), recorded))
 }
 
 // If this is false, finding no difference says nothing about the bank's calculation.
@@ -149,7 +149,8 @@ pub fn has_figure_to_compare(payout: Payout, record: Record) -> Bool {
   claim result == gives_figure(payout, record)
 
   if record.deposits is some(recorded) {
-    is_owed = payout.deposits.any(deposit => deposit.amount > 0 and record.reaches(deposit.date))
+    is_owed =
+      payout.deposits.any(deposit => deposit.amount > 0 and record.period().includes(deposit.date))
     if is_owed or not recorded.is_empty() { return true }
   }
 
@@ -177,13 +178,13 @@ pub fn shortfall(payout: Payout, record: Record) -> Reais? {
   }
 
   recorded = (try record.deposits).sum(deposit => deposit.amount.units)
-  Reais.units(deposits_reached(payout, record).sum(deposit => deposit.amount.units) - recorded)
+  Reais.units(deposits_in_period(payout, record).sum(deposit => deposit.amount.units) - recorded)
 }
 
 // An amount is 0 if that side has no deposit on the day.
 pub data DayTotals { rebuilt: Amount, recorded: Amount }
 
-// Returns none if the record's deposits don't cover the day.
+// Returns none if the record has no deposits, or its period doesn't include the day.
 pub fn totals_on(payout: Payout, record: Record, date: Date) -> DayTotals? {
   claim (result is none) == (record.deposits is none or is_outside_statement(date, record))
   claim if result is some(totals) and record.deposits is some(recorded) {
@@ -192,7 +193,7 @@ pub fn totals_on(payout: Payout, record: Record, date: Date) -> DayTotals? {
   }
 
   recorded = try record.deposits
-  if not record.reaches(date) { return none }
+  if not record.period().includes(date) { return none }
 
   DayTotals {
     rebuilt: deposits.DailyTotals(payout.deposits).on(date),
@@ -201,13 +202,13 @@ pub fn totals_on(payout: Payout, record: Record, date: Date) -> DayTotals? {
 }
 
 // The rebuilt deposits that the record ought to have.
-fn deposits_reached(payout: Payout, record: Record) -> List<Deposit> {
+fn deposits_in_period(payout: Payout, record: Record) -> List<Deposit> {
   claim result.sum(deposit => deposit.amount.units) == total_owed(payout, record)
   claim every date: Date {
     deposits.centavos_on(result, date) == centavos_owed(payout, record, date)
   }
 
-  payout.deposits.filter(deposit => record.reaches(deposit.date))
+  payout.deposits.filter(deposit => record.period().includes(deposit.date))
 }
 
 fn wrong_listing(payout: Payout, record: Record, lines: [Line]) -> WrongListing? {
@@ -228,7 +229,7 @@ fn wrong_listing(payout: Payout, record: Record, lines: [Line]) -> WrongListing?
 
 // A single sale's list has to be complete, whatever the period.
 fn may_leave_out(record: Record, ours: Installment) -> Bool {
-  ours.sale is not none and not record.reaches(ours.paid_on)
+  ours.sale is not none and not record.period().includes(ours.paid_on)
 }
 
 // Counts the installments that the record's lines may leave out, and do.
@@ -329,7 +330,7 @@ fn wrong_deposit(rebuilt: [Deposit], recorded: [Deposit]) -> WrongDeposit? {
 }
 
 // A statement speaks for its first day, its last and those between. This doesn't call
-// `Record.reaches`, so that a slip there can't change the claims too.
+// `Period.includes`, so that a slip there can't change the claims too.
 spec fn is_outside_statement(date: Date, record: Record) -> Bool {
   (record.deposits_from is some(first) and date < first)
     or (record.deposits_through is some(last) and date > last)

@@ -120,7 +120,7 @@ test "a single sale's list has to be complete, whatever the period" {
     == mislisted(none, 2, 0)
 }
 
-test "the shortfall counts only the deposits that a statement reaches" {
+test "the shortfall counts only the deposits that a statement's period includes" {
   rebuilt = early_payout()
   statement = Record { deposits: [deposit("2027-01-20", 621)] }
   expect shortfall(rebuilt, statement) == 322.49

@@ -7,6 +7,7 @@ import time { Date }
 import ./deposits { Deposit }
 import ./money { Amount, Percent }
 import ./payout { SaleId }
+import ./period { Period }
 import ./split { Count }
 import ./thousands
 
@@ -35,17 +36,21 @@ pub data Record {
   deposits: Deposits? = none,
   deposits_from: Date? = none,     // For a statement that starts after the first deposit was due.
   deposits_through: Date? = none,  // For a statement that ends before the last deposit is due.
-} where flaw(installments, deposits, deposits_from, deposits_through) is none
+}
+  where flaw(installments, deposits, Period { from: deposits_from, through: deposits_through })
+    is none
+
+pub fn Record.period(self) -> Period { Period { from: @deposits_from, through: @deposits_through } }
 
 // Says why these can't be a Record's fields.
-fn flaw(installments: List<Line>?, deposits: Deposits?, from: Date?, through: Date?) -> LogLine? {
+fn flaw(installments: List<Line>?, deposits: Deposits?, period: Period) -> LogLine? {
   if deposits is none and not has_figure(installments) {
     "has no figure to compare. It needs \"installments\" or \"deposits\", and the installments' numbers aren't enough"
-  } else if not is_in_order(from, through) {
+  } else if period.ends_before_it_starts() {
     "has a \"deposits_through\" that's before its \"deposits_from\""
-  } else if not are_all_within(deposits, from, none) {
+  } else if deposits is some(listed) and listed.any(deposit => period.starts_after(deposit.date)) {
     "has a deposit before \"deposits_from\""
-  } else if not are_all_within(deposits, none, through) {
+  } else if deposits is some(listed) and listed.any(deposit => period.ends_before(deposit.date)) {
     "has a deposit after \"deposits_through\""
   } else {
     none
@@ -55,22 +60,6 @@ fn flaw(installments: List<Line>?, deposits: Deposits?, from: Date?, through: Da
 fn has_figure(installments: List<Line>?) -> Bool {
   installments is some(lines)
     and lines.any(line => line != Line { sale: line.sale, number: line.number })
-}
-
-fn are_all_within(deposits: Deposits?, from: Date?, through: Date?) -> Bool {
-  listed = deposits else return true
-  listed.all(deposit => is_in_order(from, deposit.date) and is_in_order(deposit.date, through))
-}
-
-// An end that's left out is open.
-fn is_in_order(from: Date?, through: Date?) -> Bool {
-  (some(first), some(last)) = (from, through) else return true
-  first <= last
-}
-
-// Whether this day is in the statement's period.
-pub fn Record.reaches(self, date: Date) -> Bool {
-  (@deposits_from else date) <= date <= (@deposits_through else date)
 }
 
 // An unknown name is refused, since a misspelled figure would otherwise go unchecked.
@@ -131,9 +120,8 @@ data Written is Json {
 }
 
 fn Written.record(take self) -> Record fails json.Error {
-  if flaw(@installments, @deposits, @deposits_from, @deposits_through) is some(reason) {
-    fail json.Error { path: "", reason }
-  }
+  period = Period { from: @deposits_from, through: @deposits_through }
+  if flaw(@installments, @deposits, period) is some(reason) { fail json.Error { path: "", reason } }
 
   Record {
     installments: @installments,

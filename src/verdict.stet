@@ -125,8 +125,8 @@ pub fn of_day(payout: Payout, record: Record, date: Date) -> Text {
 
   outcome = describe_outcome(totals.rebuilt - totals.recorded)
   line = "On {day(date)} the bank deposited {reais(totals.recorded)}, which is {outcome}.\n"
-  is_only_day = record.deposits_from == date and record.deposits_through == date
-  if is_only_day { line } else { line + "The comparison below covers other days too.\n" }
+  if record.period().is_only(date) { return line }
+  line + "The comparison below covers other days too.\n"
 }
 
 fn wrong_form(payout: Payout, record: Record) -> WrongForm? {
@@ -217,11 +217,13 @@ fn left_out(payout: Payout, record: Record) -> List<Text> {
 
   if record.deposits is none { return gaps + ["deposits"] }
 
-  if record.deposits_from is some(first) and payout.deposits.any(deposit => deposit.date < first) {
+  period = record.period()
+  dates = payout.deposits.map(deposit => deposit.date)
+  if period.from is some(first) and dates.any(date => period.starts_after(date)) {
     gaps.push("deposits before {day(first)}")
   }
 
-  if record.deposits_through is some(last) and payout.deposits.any(deposit => deposit.date > last) {
+  if period.through is some(last) and dates.any(date => period.ends_before(date)) {
     gaps.push("deposits after {day(last)}")
   }
 

@@ -207,7 +207,7 @@ test "any day is truly called right, short, too much or not checked" (seed: u64)
   }
 }
 
-test "a day with nothing due or paid has the right total, if the statement covers it" {
+test "a day with nothing due or paid has the right total, if the period includes it" {
   expect of_day(four_sales_payout(), Record { deposits: [] }, date("2027-02-09")).lines() == [
     "On Tue 2027-02-09 the bank deposited R$ 0,00, which is the right total.",
     "The comparison below covers other days too.",

@@ -53,7 +53,7 @@ test "a day's right total is told apart from another day's shortfall" with scena
   expect_day("2027-02-10", Files { ..two_sales, record }, 1, ending)
 }
 
-test "a day is short if an empty statement covers it" with scenarios {
+test "a day is short if an empty statement's period includes it" with scenarios {
   record = `{"deposits_from": "2027-01-21", "deposits_through": "2027-02-10", "deposits": []}`
   ending = """
     On Wed 2027-02-10 the bank deposited R$ 0,00, which is R$ 878,74 short.
