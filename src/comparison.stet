@@ -1,6 +1,8 @@
 // Finds the first step at which the bank's record differs from a rebuilt payout.
 pub module
 
+part comparison/nothing_to_compare
+
 import time { Date }
 import ./deposits { Deposit }
 import ./money { Amount, Percent, Reais }
@@ -142,31 +144,6 @@ pub fn first_difference(payout: Payout, record: Record) -> Difference? {
 
   recorded = try record.deposits
   :deposit(try wrong_deposit(deposits_in_period(payout, record), recorded))
-}
-
-// If this is false, finding no difference says nothing about the bank's calculation.
-pub fn has_figure_to_compare(payout: Payout, record: Record) -> Bool {
-  claim result == gives_figure(payout, record)
-
-  if record.deposits is some(recorded) {
-    is_owed =
-      payout.deposits.any(deposit => deposit.amount > 0 and record.period().includes(deposit.date))
-    if is_owed or not recorded.is_empty() { return true }
-  }
-
-  record.installments is some(lines) and lines.any(line => {
-    payout.position(line.sale, line.number) is some(at)
-      and shares_step(payout.installments[at], line)
-  })
-}
-
-// Whether both sides have a figure for some step.
-fn shares_step(ours: Installment, line: Line) -> Bool {
-  claim result == line_gives_figure(ours, line)
-
-  Step.all.any(
-    step => rebuilt_figure(ours, step) is not none and recorded_figure(line, step) is not none
-  )
 }
 
 // How much less the record's deposits come to than they should. It's negative if the bank paid too
@@ -347,32 +324,6 @@ spec fn total_owed(payout: Payout, record: Record) -> Int {
   } else {
     deposit.amount.units
   })
-}
-
-spec fn is_anything_owed(payout: Payout, record: Record) -> Bool {
-  any deposit in payout.deposits {
-    deposit.amount > 0 and not is_outside_statement(deposit.date, record)
-  }
-}
-
-// Whether the record gives a figure that could have differed. An empty list of deposits says that
-// nothing was paid, which is a figure only if something was owed.
-pub spec fn gives_figure(payout: Payout, record: Record) -> Bool {
-  (record.deposits is some(recorded) and (recorded.size > 0 or is_anything_owed(payout, record)))
-    or gives_installment_figure(payout, record)
-}
-
-// An installment's number isn't a figure, and nor is the early-payment rate of one that's paid on
-// time.
-pub spec fn gives_installment_figure(payout: Payout, record: Record) -> Bool {
-  record.installments is some(lines) and any line in lines {
-    any ours in payout.installments { is_for(line, ours) and line_gives_figure(ours, line) }
-  }
-}
-
-spec fn line_gives_figure(ours: Installment, line: Line) -> Bool {
-  ignored_rate = if ours.days_early() <= 0 { line.discount_percent } else { none }
-  line != Line { sale: line.sale, number: line.number, discount_percent: ignored_rate }
 }
 
 spec fn is_for(line: Line, ours: Installment) -> Bool {

@@ -57,6 +57,8 @@ fn flaw(installments: List<Line>?, deposits: Deposits?, period: Period) -> LogLi
   }
 }
 
+// Whether a figure counts for a given payout is decided later, in
+// comparison/nothing_to_compare.stet.
 fn has_figure(installments: List<Line>?) -> Bool {
   installments is some(lines)
     and lines.any(line => line != Line { sale: line.sale, number: line.number })

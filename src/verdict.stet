@@ -10,17 +10,7 @@ import ./wording { day, days, percent, reais }
 
 pub data Verdict { difference: Difference?, text: Text }
 
-// A Record always has a figure or a list of deposits, but they may say nothing about this payout.
-pub type NothingToCompare = only_ignored_rates | empty_period
-
-pub NothingToCompare is Shown {
-  fn text(self) -> LogLine {
-    match self {
-      :only_ignored_rates => "has no figure to compare, since an early-payment rate is ignored on an installment that's paid on time"
-      :empty_period => "has no figure to compare, since nothing was due or paid in its period"
-    }
-  }
-}
+pub type NothingToCompare = comparison.NothingToCompare
 
 // The record is of a single sale and the payout is of many, or the other way around. The index is
 // that of the first such line in the record's installments.
@@ -52,9 +42,6 @@ pub fn of(payout: Payout, record: Record) -> Verdict fails NothingToCompare | Wr
       == (result.difference is not none)
   }
 
-  // They're never told so of a record that gave nothing to compare.
-  claim if succeeds and result.difference is none { comparison.gives_figure(payout, record) }
-
   // Whatever its period, a record can't agree by saying nothing. The bank wrote down a deposit, or
   // a figure of one of the merchant's installments.
   claim if succeeds and result.difference is none {
@@ -77,9 +64,8 @@ pub fn of(payout: Payout, record: Record) -> Verdict fails NothingToCompare | Wr
   if wrong_form(payout, record) is some(wrong) { fail wrong }
 
   difference = comparison.first_difference(payout, record)
-  if difference is none and not comparison.has_figure_to_compare(payout, record) {
-    if record.deposits is none { fail NothingToCompare.only_ignored_rates }
-    fail NothingToCompare.empty_period
+  if difference is none and comparison.nothing_to_compare(payout, record) is some(reason) {
+    fail reason
   }
 
   var text = "Comparison with the bank's record\n"
