@@ -5,7 +5,7 @@ import time { Date }
 import ./comparison { DayTotals, Difference, Figure, Step }
 import ./money { Reais }
 import ./payout { Payout, SaleId }
-import ./record { Record }
+import ./record { Line, Record }
 import ./wording { day, days, percent, reais }
 
 pub data Verdict { difference: Difference?, text: Text }
@@ -61,31 +61,8 @@ pub fn of(payout: Payout, record: Record) -> Verdict fails NothingToCompare | Wr
       and comparison.first_difference(payout, record) is none
   }
 
-  if wrong_form(payout, record) is some(wrong) { fail wrong }
-
-  difference = comparison.first_difference(payout, record)
-  if difference is none and comparison.nothing_to_compare(payout, record) is some(reason) {
-    fail reason
-  }
-
-  var text = "Comparison with the bank's record\n"
-  text += if difference is some(first) {
-    describe(first, payout)
-  } else {
-    "  Every figure in the record agrees.\n"
-  }
-
-  if describe_shortfall(payout, record) is some(shortfall) { text += "  {shortfall}\n" }
-
-  gaps = left_out(payout, record)
-  if not gaps.is_empty() {
-    text += "  Not in the record, so not checked: {gaps.join(", ")}.\n"
-  }
-
-  // The two openings part at their first letter after the heading.
-  spec letter = text["Comparison with the bank's record\n  ".size]
-  prove if difference is none { letter == 'E' } else { letter == 'F' }
-  Verdict { difference, text }
+  difference = compare_or_refuse(payout, record)
+  Verdict { difference, text: describe_comparison(difference, payout, record) }
 }
 
 // The paragraph that goes between one day's explanation and the verdict, which may be about other
@@ -115,13 +92,43 @@ pub fn of_day(payout: Payout, record: Record, date: Date) -> Text {
   line + "The comparison below covers other days too.\n"
 }
 
+fn compare_or_refuse(payout: Payout, record: Record) -> Difference?
+    fails NothingToCompare | WrongForm {
+  if wrong_form(payout, record) is some(wrong) { fail wrong }
+  if comparison.first_difference(payout, record) is some(first) { return first }
+  if comparison.nothing_to_compare(payout, record) is some(reason) { fail reason }
+  none
+}
+
 fn wrong_form(payout: Payout, record: Record) -> WrongForm? {
   has_ids = payout.has_ids()
   index = try (try record.installments).find_where(line => (line.sale is not none) != has_ids)
   if has_ids { :sale_needed(index) } else { :sale_unexpected(index) }
 }
 
-fn describe(difference: Difference, payout: Payout) -> Text {
+fn describe_comparison(difference: Difference?, payout: Payout, record: Record) -> Text {
+  var text = "Comparison with the bank's record\n"
+  text += if difference is some(first) {
+    describe_difference(first, payout)
+  } else {
+    "  Every figure in the record agrees.\n"
+  }
+
+  if describe_shortfall(payout, record) is some(shortfall) { text += "  {shortfall}\n" }
+
+  // The true first difference could be in one of these, so staff have to know about them.
+  gaps = installments_left_out(payout, record) + deposits_left_out(payout, record)
+  if not gaps.is_empty() {
+    text += "  Not in the record, so not checked: {gaps.join(", ")}.\n"
+  }
+
+  // The two openings part at their first letter after the heading.
+  spec letter = text["Comparison with the bank's record\n  ".size]
+  prove if difference is none { letter == 'E' } else { letter == 'F' }
+  text
+}
+
+fn describe_difference(difference: Difference, payout: Payout) -> Text {
   (subject, rebuilt, recorded) = match difference {
     :listing(wrong) => (
       "the entry for {describe_installment(wrong.sale, wrong.number)}",
@@ -176,40 +183,33 @@ fn describe_outcome(short: Reais) -> Text {
   }
 }
 
-// The true first difference could be in one of these, so staff have to know about them.
-fn left_out(payout: Payout, record: Record) -> List<Text> {
-  var gaps = List<Text>()
-  if record.installments is some(lines) {
-    for step in Step.all {
-      missing = lines.count(line => comparison.recorded_figure(line, step) is none)
-      if missing > 0 {
-        gaps.push(
-          if missing == lines.size {
-            step.title
-          } else {
-            "{step.title} ({missing} of {lines.size})"
-          }
-        )
-      }
-    }
-
-    unlisted = comparison.count_left_out(payout, record, lines)
-    if unlisted > 0 {
-      gaps.push("{wording.installments(unlisted)} outside the statement")
-    }
-  } else {
-    gaps.push("installments")
+fn installments_left_out(payout: Payout, record: Record) -> List<Text> {
+  lines = record.installments else return ["installments"]
+  var gaps = Step.all.filter_map(step => figure_left_out(lines, step))
+  unlisted = comparison.count_left_out(payout, record, lines)
+  if unlisted > 0 {
+    gaps.push("{wording.installments(unlisted)} outside the statement")
   }
 
-  if record.deposits is none { return gaps + ["deposits"] }
+  gaps
+}
+
+fn figure_left_out(lines: [Line], step: Step) -> Text? {
+  missing = lines.count(line => comparison.recorded_figure(line, step) is none)
+  if missing == 0 { return none }
+  if missing == lines.size { step.title } else { "{step.title} ({missing} of {lines.size})" }
+}
+
+fn deposits_left_out(payout: Payout, record: Record) -> List<Text> {
+  if record.deposits is none { return ["deposits"] }
 
   period = record.period()
-  dates = payout.deposits.map(deposit => deposit.date)
-  if period.from is some(first) and dates.any(date => period.starts_after(date)) {
+  var gaps = List<Text>()
+  if period.from is some(first) and payout.deposits.any(due => period.starts_after(due.date)) {
     gaps.push("deposits before {day(first)}")
   }
 
-  if period.through is some(last) and dates.any(date => period.ends_before(date)) {
+  if period.through is some(last) and payout.deposits.any(due => period.ends_before(due.date)) {
     gaps.push("deposits after {day(last)}")
   }
 

@@ -1,6 +1,5 @@
 import ./bank
 import ./model
-import ./record { Line }
 import ./samples { date, deposit, early_payout, four_sales_payout, holidays, record_text, terms }
 
 // The verdict's lines, without its heading or their indents.
