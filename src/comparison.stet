@@ -142,8 +142,8 @@ pub fn totals_on(payout: Payout, record: Record, date: Date) -> DayTotals? {
   if not record.period().includes(date) { return none }
 
   DayTotals {
-    rebuilt: deposits.DailyTotals(payout.deposits).on(date),
-    recorded: deposits.DailyTotals(recorded).on(date),
+    rebuilt: deposits.Ledger(payout.deposits).on(date),
+    recorded: deposits.Ledger(recorded).on(date),
   }
 }
 

@@ -44,12 +44,12 @@ internal fn by_day(payments: [Deposit]) -> List<Deposit> {
 }
 
 // Looks up what a list of payments comes to on any day.
-internal type DailyTotals { by_date: Map<Date, Amount> }
+internal type Ledger { by_date: Map<Date, Amount> }
 
-internal fn DailyTotals.new(payments: [Deposit]) -> DailyTotals {
+internal fn Ledger.new(payments: [Deposit]) -> Ledger {
   claim every date: Date { result.on(date).units == centavos_on(payments, date) }
 
-  var totals = DailyTotals { by_date: Map() }
+  var totals = Ledger { by_date: Map() }
   for at, payment in payments {
     invariant every date: Date { totals.on(date).units == centavos_on(payments[..at], date) }
 
@@ -59,4 +59,4 @@ internal fn DailyTotals.new(payments: [Deposit]) -> DailyTotals {
   totals
 }
 
-internal fn DailyTotals.on(self, date: Date) -> Amount { @by_date.get(date) else 0 }
+internal fn Ledger.on(self, date: Date) -> Amount { @by_date.get(date) else 0 }

@@ -97,6 +97,10 @@ pub fn Payout.position(self, sale: SaleId?, number: Count) -> Size? {
   if @installments[at].sale == sale and @installments[at].number == number { at } else { none }
 }
 
+// Returns a number that's lower for an earlier sale, or none if the payout doesn't have this one.
+// It's the position of the sale's first installment, since those are in the sales' order.
+internal fn Payout.place_of_sale(self, sale: SaleId?) -> Size? { @position(sale, 1) }
+
 // This is false only for a single sale that's checked on its own.
 pub fn Payout.has_ids(self) -> Bool { @sales.any(sale => sale.id is not none) }
 

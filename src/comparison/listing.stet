@@ -41,12 +41,29 @@ fn extra_listing(payout: Payout, lines: [Line]) -> WrongListing? {
   }
 
   extras = lines.filter(line => payout.position(line.sale, line.number) is none)
-  first = try extras.min_by(line => {
-    (payout.position(line.sale, 1) else -1, line.sale else "", line.number)
-  })
-
+  first = try extras.min_by(line => naming_order(payout, line))
   times = lines.count(line => line.sale == first.sale and line.number == first.number)
   WrongListing { sale: first.sale, number: first.number, times }
+}
+
+// Of several extra entries, the least by these fields, in turn, is the one that's named.
+data NamingOrder {
+  is_known_sale: Bool,  // An unknown sale comes first.
+  place: Size,          // Known sales go by their order in the file. Unknown ones all have 0.
+  id: Str,              // That leaves unknown ones to go by id. A single sale's line has "".
+  number: Count,
+}
+
+NamingOrder is Ordered
+
+fn naming_order(payout: Payout, line: Line) -> NamingOrder {
+  place = payout.place_of_sale(line.sale)
+  NamingOrder {
+    is_known_sale: place is not none,
+    place: place else 0,
+    id: line.sale else "",
+    number: line.number,
+  }
 }
 
 // How often the lines list each of the payout's installments.
@@ -109,6 +126,7 @@ spec fn is_first_extra(wrong: WrongListing, payout: Payout, lines: [Line]) -> Bo
 }
 
 // Unknown sales come first, by id, and then the payout's own, in its order. Then it's by number.
+// A sale is known if it has an installment 1, and the sales are in the order of those.
 spec fn is_named_before(line: Line, wrong: WrongListing, payout: Payout) -> Bool {
   if line.sale == wrong.sale { return line.number < wrong.number }
 

@@ -11,8 +11,8 @@ fn wrong_deposit(rebuilt: [Deposit], recorded: [Deposit]) -> WrongDeposit? {
 
   claim if result is some(wrong) { is_first_deposit(wrong, rebuilt, recorded) }
 
-  ours = deposits.DailyTotals(rebuilt)
-  theirs = deposits.DailyTotals(recorded)
+  ours = deposits.Ledger(rebuilt)
+  theirs = deposits.Ledger(recorded)
   dates = rebuilt.map(deposit => deposit.date) + recorded.map(deposit => deposit.date)
   date = try dates.filter(day => ours.on(day) != theirs.on(day)).min_by(day => day.day_number())
   WrongDeposit { date, rebuilt: ours.on(date), recorded: theirs.on(date) }
