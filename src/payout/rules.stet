@@ -2,6 +2,11 @@
 // code that it judges.
 part of payout
 
+// A Percent has four decimal places, so it's counted in 10000ths of 1%. `money.whole` is the same
+// number, but the code uses that, so a slip in it would change these rules too. The 30 days of a
+// month are written out here for the same reason.
+const hundred_percent = 100 * 10_000
+
 // When each refusal applies.
 spec fn has_problem(sale: Sale, contract: Contract, calendar: Calendar, problem: Problem) -> Bool {
   match problem {
@@ -19,7 +24,7 @@ spec fn has_problem(sale: Sale, contract: Contract, calendar: Calendar, problem:
       and any number in 1..=sale.installments { days_gained(sale, contract, calendar, number) > 0 }
     :discount_too_large(number) => number <= sale.installments
       and contract.early_percent_per_month is some(rate)
-      and rate.units * days_gained(sale, contract, calendar, number) > 100 * 10_000 * 30
+      and rate.units * days_gained(sale, contract, calendar, number) > hundred_percent * 30
   }
 }
 
@@ -28,7 +33,7 @@ spec fn bears_fixed_fee(sale: Sale, contract: Contract) -> Bool {
   rate = contract.fee_percent(sale.installments) else return true
   share = split.share(sale.amount.units, sale.installments, contract.remainder, 0)
   every centavos: Int {
-    if money.is_rounded(centavos, share * rate.units, 100 * 10_000, contract.rounding) {
+    if money.is_rounded(centavos, share * rate.units, hundred_percent, contract.rounding) {
       centavos + contract.fixed_fee.units <= share
     }
   }
@@ -40,7 +45,7 @@ spec fn is_payable(sale: Sale, contract: Contract, calendar: Calendar, number: C
     and (number > 1 or bears_fixed_fee(sale, contract))
     and sale.early.count(asked => asked.first <= number <= asked.last) <= 1
     and match contract.early_percent_per_month {
-      some(rate) => rate.units * days <= 100 * 10_000 * 30
+      some(rate) => rate.units * days <= hundred_percent * 30
       none => days <= 0
     }
 }
@@ -69,7 +74,7 @@ spec fn has_right_fee(installment: Installment, sale: Sale, contract: Contract) 
 spec fn has_rounded_percentage(installment: Installment, rounding: Rounding) -> Bool {
   charged = installment.fee.units - installment.fixed_fee.units
   exact = installment.gross.units * installment.fee_percent.units
-  money.is_rounded(charged, exact, 100 * 10_000, rounding)
+  money.is_rounded(charged, exact, hundred_percent, rounding)
 }
 
 spec fn has_right_due_date(
@@ -99,7 +104,7 @@ spec fn has_right_discount(installment: Installment, contract: Contract) -> Bool
   after_fee = installment.gross.units - installment.fee.units
   exact = after_fee * installment.discount_percent.units * installment.days_early()
   contract.early_percent_per_month == installment.discount_percent
-    and money.is_rounded(installment.discount.units, exact, 100 * 10_000 * 30, contract.rounding)
+    and money.is_rounded(installment.discount.units, exact, hundred_percent * 30, contract.rounding)
 }
 
 // Nobody pays for an early payment that they didn't ask for or didn't get. Nobody is paid late,
