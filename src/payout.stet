@@ -17,6 +17,10 @@ pub type SaleAmount = Reais where it > 0, "must be above zero"
 
 pub type SaleId = Text where is_id(it), "must be one or more ASCII letters, digits, - or _"
 
+// A `where` can't take its message from a constant, so it's repeated here. A test in record.tests
+// keeps the two the same.
+internal const id_hint = "must be one or more ASCII letters, digits, - or _"
+
 fn is_id(text: [u8]) -> Bool {
   not text.is_empty() and text.all(byte => byte is 'a'..='z' | 'A'..='Z' | '0'..='9' | '-' | '_')
 }

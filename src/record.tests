@@ -128,6 +128,11 @@ test "a sale is named by its id, as text" {
     .starts_with(`"installments[0].sale": `)
 }
 
+test "a bad id gets the same hint as it does in a sales file" {
+  expect refusal(`{"installments": [{"sale": "A 17", "number": 1, "fee": 1}]}`)
+    == `"installments[0].sale": ` + payout.id_hint
+}
+
 test "a sale's id isn't a figure" {
   expect refusal(`{"installments": [{"sale": "A17", "number": 1}]}`).contains("has no figure")
 }

@@ -8,12 +8,12 @@ import ./typed { TypedAmount, TypedRequest }
 const header = "id;date;amount;installments;early"
 
 pub table Mistake | message: Str {
-  header          | "expected the header id;date;amount;installments;early"
+  header          | "expected the header {header}"
   fields          | "expected five fields, with a ; between each two"
-  id              | "the id must be one or more ASCII letters, digits, - or _"
+  id              | "the id {payout.id_hint}"
   repeated_id     | "the id is on an earlier line too"
   date            | "the date must be written like 2027-01-07"
-  amount          | "the amount must be above zero, and written like 1234.56, 1234,56 or 1.234,56"
+  amount          | "the amount {typed.amount_hint}"
   installments    | "the installments must be a whole number, and at least 1"
   early           | "early requests must be written like 3:2027-01-20 or 2-3:2027-01-20"
 }

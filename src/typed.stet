@@ -4,10 +4,12 @@ import ./money { Reais }
 import ./payout { EarlyRequest, SaleAmount }
 import ./split { Count }
 
+pub const amount_hint = "must be above zero, and written like 1234.56, 1234,56 or 1.234,56"
+
 pub data TypedAmount { amount: SaleAmount }
 
 pub TypedAmount is Shown, FromText {
-  misfit = "must be above zero, and written like 1234.56, 1234,56 or 1.234,56"
+  misfit = amount_hint
 
   fn text(self) -> Text { "{@amount}" }
 
