@@ -6,8 +6,8 @@ import time { Date }
 import ./calendar
 import ./contract
 import ./explanation
-import ./payout { Sale }
-import ./record
+import ./payout { Payout, Sale }
+import ./record { Record }
 import ./sales
 import ./split { Count }
 import ./typed { TypedAmount, TypedRequest }
@@ -50,15 +50,10 @@ fn Options.sale(self) -> Sale? {
 
 type BadFile { message: Text }
 
-// Reads a file and parses it. A failure names the option, since there are several files.
-fn load<T: Owned, E: Shown>(option: Str, path: Path, parse: fn(Str) -> T fails E) -> T {
-  text = io.read_text(path) catch e { fail BadFile { message: "{option}: {e}" } }
-  parse(text) catch e { fail BadFile { message: "{option}: {e}" } }
-}
-
-// A byte that isn't UTF-8 makes its line a bad one, so that the refusal can say which.
-fn load_sales(path: Path) -> payout.Sales {
-  sales.parse(io.read(path).utf8_lossy()) catch e { fail BadFile { message: "--sales: {e}" } }
+// Takes the reading and parsing of a file. A failure names the option, since there are several
+// files.
+fn load<T: Owned, E: Shown>(option: Str, read_file: fn() -> T fails E) -> T {
+  read_file() catch e { fail BadFile { message: "{option}: {e}" } }
 }
 
 data Outcome { output: Text, exit_code: u8 = 0 }
@@ -119,19 +114,28 @@ fn run(options: Options) -> Outcome {
 
   claim if succeeds and options.record is none { result.exit_code == 0 }
 
-  terms = load("--contract", options.contract.path(), text => contract.parse(text))
-  holidays = load("--holidays", options.holidays.path(), text => calendar.parse(text))
-  rebuilt = match options.sales {
-    some(list) => payout.rebuild_all(load_sales(list.path()), terms, holidays)
-    none => payout.rebuild(options.sale() else panic("one form is given"), terms, holidays)
-  }
+  rebuilt = load_payout(options)
+  explained = explanation.explain(rebuilt, options.on)
+  file = options.record else return Outcome { output: explained }
+  bank = load("--record", () => record.parse(io.read_text(file.path())))
+  with_verdict(explained, rebuilt, bank, options.on)
+}
 
-  var output = explanation.explain(rebuilt, options.on)
+fn load_payout(options: Options) -> Payout {
+  terms = load("--contract", () => contract.parse(io.read_text(options.contract.path())))
+  holidays = load("--holidays", () => calendar.parse(io.read_text(options.holidays.path())))
+  file = options.sales
+    else return payout.rebuild(options.sale() else panic("one form is given"), terms, holidays)
 
-  file = options.record else return Outcome { output }
-  bank = load("--record", file.path(), text => record.parse(text))
+  // A byte that isn't UTF-8 makes its line a bad one, so that the refusal can say which.
+  listed = load("--sales", () => sales.parse(io.read(file.path()).utf8_lossy()))
+  payout.rebuild_all(listed, terms, holidays)
+}
+
+// Follows the explanation with the paragraph on the day that's shown, if any, and the verdict.
+fn with_verdict(take output: Text, rebuilt: Payout, bank: Record, on: Date?) -> Outcome {
   found = verdict.of(rebuilt, bank)
-  if options.on is some(date) { output += "\n{verdict.of_day(rebuilt, bank, date)}" }
+  if on is some(date) { output += "\n{verdict.of_day(rebuilt, bank, date)}" }
 
   Outcome {
     output: "{output}\n{found.text}",
