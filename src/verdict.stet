@@ -107,6 +107,10 @@ fn wrong_form(payout: Payout, record: Record) -> WrongForm? {
 }
 
 fn describe_comparison(difference: Difference?, payout: Payout, record: Record) -> Text {
+  // The two openings part at their first letter after the heading, which the claims of `of` need.
+  claim result.get("Comparison with the bank's record\n  ".size)
+    == if difference is none { 'E' } else { 'F' }
+
   var text = "Comparison with the bank's record\n"
   text += if difference is some(first) {
     describe_difference(first, payout)
@@ -122,9 +126,6 @@ fn describe_comparison(difference: Difference?, payout: Payout, record: Record) 
     text += "  Not in the record, so not checked: {gaps.join(", ")}.\n"
   }
 
-  // The two openings part at their first letter after the heading.
-  spec letter = text["Comparison with the bank's record\n  ".size]
-  prove if difference is none { letter == 'E' } else { letter == 'F' }
   text
 }
 

@@ -42,6 +42,8 @@ fn is_owed_in_period(payout: Payout, record: Record) -> Bool {
 }
 
 fn has_installment_figure(payout: Payout, record: Record) -> Bool {
+  claim result == gives_installment_figure(payout, record)
+
   record.installments is some(lines) and lines.any(line => {
     payout.position(line.sale, line.number) is some(at)
       and shares_step(payout.installments[at], line)
