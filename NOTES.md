@@ -47,7 +47,6 @@ These are the ones that neither SPEC.md nor README.md gives.
 
 **Reading input**
 
-- `--amount` takes 1234.56, 1234,56 or 1.234,56. It refuses 1.000 and 1,000, which could be misread.
 - A sales file's header is its first line that isn't blank, in lower case. Line numbers count blank
   lines too, and a repeated id is refused at its second line. A tab counts as a space.
 - A sales file is refused at its first bad line, or else for having no sales or too large a total,
