@@ -128,6 +128,14 @@ test "the shortfall counts only the deposits that a statement's period includes"
   expect shortfall(rebuilt, Record { installments: [Line { number: 1, fee: 9.97 }] }) is none
 }
 
+test "an empty statement has a figure to compare only if its period includes a deposit" {
+  empty = Record { deposits: [], deposits_through: date("2027-01-20") }
+  expect has_figure_to_compare(early_payout(), empty)
+
+  too_soon = Record { ..empty, deposits_through: date("2027-01-19") }
+  expect not has_figure_to_compare(early_payout(), too_soon)
+}
+
 fn entry(sale: SaleId, number: Count) -> Line { Line { sale, number } }
 
 // The installments of `four_sales` that are paid on 2027-02-10.

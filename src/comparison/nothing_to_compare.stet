@@ -30,7 +30,8 @@ internal fn nothing_to_compare(payout: Payout, record: Record) -> NothingToCompa
   if has_installment_figure(payout, record) { none } else { reason }
 }
 
-// If this is false, finding no difference says nothing about the bank's calculation.
+// For callers of `first_difference`. If this is false, finding no difference says nothing about the
+// bank's calculation.
 pub fn has_figure_to_compare(payout: Payout, record: Record) -> Bool {
   claim result == gives_figure(payout, record)
 
